@@ -1,0 +1,181 @@
+// A file of numbered blocks, any number of which can be changed all at once or not at all.
+//
+// A commit saves every changed block in the journal, copies them into the file, and removes the
+// journal. Saving the journal is the moment at which the change happens. If a run finds a journal,
+// it treats those blocks as changed, so a reader sees them and the next commit copies them again.
+import bytes { Bytes }
+import crc
+import io
+
+const block_size = 1024
+const checksum_size = 4
+pub const content_size = block_size - checksum_size
+
+// The files in a register's folder.
+const pages_file = "pages"
+const journal_file = "journal"
+
+// This keeps a block's offset within what a file can have.
+pub type Number = Size where it < 1 << 48
+const header_block: Number = 0
+
+pub type Error = no_register | already_exists | damaged(Text)
+pub type Access = read_only | change | create
+
+// `commits` ties a journal to its file, in case one of them is restored without the other.
+data Header { block_count: Number, commits: u32 }
+Header is Bytes { is_saved = true }
+
+data Journal { commits: u32, blocks: Map<Number, List<u8>> }
+Journal is Bytes { is_saved = true }
+
+pub type BlockFile {
+  folder: Path,
+  file: io.File,
+  lock: io.Lock,
+  header: Header,
+  changed: Map<Number, List<u8>>,  // Contents that the file may not have yet.
+}
+
+// Waits for its turn. Readers share a turn, and it lasts until the result is dropped.
+pub fn open(folder: Path, access: Access) -> BlockFile {
+  if access is :create { io.make_folders(folder) }
+  (lock, file) = open_files(folder, access) catch io.Error { reason: :missing, .. } {
+    fail Error.no_register
+  }
+
+  var blocks = BlockFile {
+    folder,
+    file,
+    lock,
+    header: Header { block_count: 1, commits: 0 },
+    changed: Map(),
+  }
+
+  journal = read_journal(folder)
+  is_new = journal is none and blocks.file.size() == 0
+  if access is :create {
+    if not is_new { fail Error.already_exists }
+  } else if is_new {
+    fail Error.no_register
+  } else {
+    blocks.load(journal)
+  }
+
+  blocks
+}
+
+fn open_files(folder: Path, access: Access) -> (io.Lock, io.File) {
+  lock = io.lock("{folder}/", shared: access is :read_only)
+  path: Path = "{folder}/{pages_file}"
+  file = match access {
+    :read_only => io.open(path)
+    :change => io.open_to_write(path, create: false)
+    :create => io.open_to_write(path)
+  }
+
+  (lock, file)
+}
+
+fn read_journal(folder: Path) -> Journal? {
+  saved = io.read("{folder}/{journal_file}") catch io.Error { reason: :missing, .. } { return none }
+  content = unseal(header_block, saved) else fail Error.damaged("the journal's checksum is wrong")
+  bytes.try_decode<Journal>(content) else fail Error.damaged("the journal can't be read")
+}
+
+// Sets the header to the one that the next commit will write.
+fn BlockFile.load(edit self, take found: Journal?) {
+  journal = take found else {
+    @header = @read_header()
+    @header.commits = @header.commits +% 1
+    return
+  }
+
+  // The file's own header is from before the journal or after it, unless a power cut tore it.
+  own = some(@read_header()) catch Error(_) { none }
+  if own is some(header) and journal.commits -% header.commits > 1 {
+    fail Error.damaged("the journal belongs to another copy of the pages")
+  }
+
+  @changed = journal.blocks
+  @header = @read_header()
+}
+
+fn BlockFile.read_header(self) -> Header {
+  var at = 0
+  bytes.try_decode_at<Header>(@read(header_block), edit at)
+    else fail Error.damaged("the header can't be read")
+}
+
+// The number of blocks, including the header.
+pub fn BlockFile.count(self) -> Number { @header.block_count }
+
+pub fn BlockFile.read(self, number: Number) -> List<u8> {
+  if @changed.get(number) is some(content) { return content }
+  block = @file.read_exact(number * block_size, block_size)
+    else fail Error.damaged("the file ends before block {number}")
+
+  unseal(number, block) else fail Error.damaged("the checksum of block {number} is wrong")
+}
+
+// Pads the content with zeros. Nothing is saved before `commit`.
+pub fn BlockFile.write(edit self, number: Number, take content: List<u8>) {
+  require number < @count(), content.size <= content_size
+
+  content.grow_to(content_size, 0)
+  @changed[number] = content
+}
+
+// Adds a block of zeros to the end.
+pub fn BlockFile.grow(edit self) -> Number {
+  number = @header.block_count
+  @header.block_count += 1
+  @write(number, [])
+  number
+}
+
+// The change is durable in both cases.
+pub type Committed = in_place | only_in_journal(io.Error)
+
+pub fn BlockFile.commit(take self) -> Committed {
+  // The file is only touched once the journal is safe, and the journal stays until the file is.
+  claim before io.File.write_at { io.save returned _ }
+  claim before io.remove { io.File.sync returned _ }
+  claim before io.File.write_at { io.File.sync never called }
+
+  if @changed.is_empty() { return :in_place }
+  @write(header_block, bytes.encode(@header))
+  journal = Journal { commits: @header.commits, blocks: replace(edit @changed, Map()) }
+  journal_path: Path = "{@folder}/{journal_file}"
+  io.save(journal_path, seal(header_block, bytes.encode(journal)))
+
+  {
+    for number, content in journal.blocks {
+      @file.write_at(number * block_size, seal(number, content))
+    }
+
+    @file.sync()
+
+    // If a power cut brings the journal back, it only repeats what the file has.
+    io.remove(journal_path, durable: false)
+  } catch e {
+    return :only_in_journal(e)
+  }
+
+  :in_place
+}
+
+// The checksum covers the number too, so a block that's in the wrong place is noticed.
+fn checksum(number: Number, content: [u8]) -> u32 {
+  crc.crc32c(crc.crc32c(0, u64(number).le_bytes()), content)
+}
+
+fn seal(number: Number, content: [u8]) -> List<u8> {
+  concat([checksum(number, content).le_bytes(), content])
+}
+
+fn unseal(number: Number, sealed: [u8]) -> [u8]? {
+  recorded = try sealed.le32(0)
+  content = sealed[checksum_size..]
+  if recorded == checksum(number, content) { content } else { none }
+}

@@ -1,0 +1,86 @@
+import system { FakeDisk }
+
+with Fs, Disk, FileInfo, FileControl = FakeDisk.new()
+
+// Gives each block after the header this first byte, and makes `count` of them.
+fn fill(access: Access, count: Int, mark: u8) -> Committed {
+  var blocks = open("r", access)
+  while blocks.count() <= count { _ = blocks.grow() }
+  for number in 1..=count { blocks.write(number, [mark]) }
+  blocks.commit()
+}
+
+fn marks() -> List<u8> {
+  blocks = open("r", :read_only)
+  var found = List<u8>()
+  for number in 1..blocks.count() { found.push(blocks.read(number)[0]) }
+  found
+}
+
+// Leaves a change in the journal, by giving the disk no room for the file to grow.
+fn fill_journal_only(count: Int, mark: u8) {
+  Fs.free_bytes = (count + 2) * block_size
+  expect fill(:change, count, mark) is :only_in_journal(_)
+  Fs.free_bytes = 1 << 30
+}
+
+test "only what's committed is kept" {
+  expect fill(:create, 2, 7) is :in_place
+  var blocks = open("r", :change)
+  blocks.write(1, [8])
+  expect blocks.read(1)[0] == 8
+  _ = take blocks
+  expect marks() == [7, 7] and not Fs.files.has("r/journal")
+}
+
+test "a register is only made on request, and only once" {
+  expect open("r", :read_only) fails Error.no_register
+  expect open("r", :change) fails Error.no_register
+  _ = fill(:create, 1, 7)
+  expect open("r", :create) fails Error.already_exists
+}
+
+test "a power cut leaves all of a commit or none" {
+  _ = fill(:create, 2, 7)
+  Disk.power_loss_after = each(0..14)
+  is_reported = {
+    _ = fill(:change, 3, 8)
+    true
+  } catch _ {
+    false
+  }
+
+  Disk.restart(each(0..10))
+  expect marks() == [8, 8, 8] or (marks() == [7, 7] and not is_reported)
+}
+
+test "a change that only reached the journal is read, and the next commit finishes it" {
+  _ = fill(:create, 1, 7)
+  fill_journal_only(6, 8)
+  expect marks() == [8, 8, 8, 8, 8, 8]
+  expect fill(:change, 1, 9) is :in_place
+  expect marks() == [9, 8, 8, 8, 8, 8] and not Fs.files.has("r/journal")
+}
+
+test "a changed, misplaced or missing block is reported" {
+  _ = fill(:create, 2, 7)
+  whole = copy Fs.files["r/pages"]
+  at = each(0, 1023, 1024, 1030, 3071)
+  Fs.files["r/pages"][at] ^= 1
+  expect marks() fails Error.damaged(_)
+  Fs.files["r/pages"] = whole[..2048] + whole[1024..2048]
+  expect marks() fails Error.damaged("the checksum of block 2 is wrong")
+  Fs.files["r/pages"] = copy whole[..3000]
+  expect marks() fails Error.damaged("the file ends before block 2")
+}
+
+test "a journal that's damaged, or is beside an older copy of the pages, is reported" {
+  _ = fill(:create, 1, 6)
+  backup = copy Fs.files["r/pages"]
+  _ = fill(:change, 1, 7)
+  fill_journal_only(6, 8)
+  Fs.files["r/pages"] = backup
+  expect marks() fails Error.damaged("the journal belongs to another copy of the pages")
+  Fs.files["r/journal"][100] ^= 1
+  expect marks() fails Error.damaged("the journal's checksum is wrong")
+}
