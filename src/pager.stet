@@ -1,0 +1,76 @@
+// Reads pages from the file as they're needed, and holds the changed ones until a commit.
+import bytes { Bytes }
+import ./blocks { Error }
+import ./page { Address, Page }
+import ./records { Records }
+
+// The most entries that a page holds. A split needs four, and its work grows with the cube.
+pub type Capacity = Int where 3 <= it <= 256
+
+pub data Summary { capacity: Capacity, root: Address, name_count: Size = 0 }
+Summary is Bytes { is_saved = true }
+
+const summary_id = records.first_id
+
+pub type Pager { pub summary: Summary, records: Records, changed: Map<Address, Frozen<Page>> }
+
+// Starts an empty register, which exists once it's committed.
+pub fn create(folder: Path, capacity: Capacity) -> Pager {
+  var store = records.open(folder, :create)
+  _ = store.add()  // The summary comes first.
+  root = Address { id: store.add(), level: 0 }
+  var pager = Pager { summary: Summary { capacity, root }, records: store, changed: Map() }
+  pager.put(root, Page { entries: [] })
+  pager
+}
+
+pub fn open_to_read(folder: Path) -> Pager { load(records.open(folder, :read_only)) }
+pub fn open_to_change(folder: Path) -> Pager { load(records.open(folder, :change)) }
+
+fn load(take store: Records) -> Pager {
+  summary = bytes.try_decode<Summary>(store.read(summary_id))
+    else fail Error.damaged("the summary can't be read")
+
+  Pager { summary, records: store, changed: Map() }
+}
+
+pub fn Pager.read(self, address: Address) -> Frozen<Page> {
+  if @changed.get(address) is some(found) { return found }
+  found = bytes.try_decode<Page>(@records.read(address.id))
+    else fail Error.damaged("page {address.id} can't be read")
+
+  if not found.belongs_at(address.level) {
+    fail Error.damaged("page {address.id} is at the wrong level")
+  }
+
+  Frozen.of(found)
+}
+
+// Returns a page to change, without copying it. It has to be `put` back or removed.
+pub fn Pager.take_out(edit self, address: Address) -> Page {
+  (@changed.swap_remove(address) else @read(address)).into_owned()
+}
+
+pub fn Pager.put(edit self, address: Address, take contents: Page) {
+  @changed[address] = Frozen.of(contents)
+}
+
+// Returns the address for a new page, which has to be `put` there.
+pub fn Pager.allocate(edit self, level: u8) -> Address { Address { id: @records.add(), level } }
+
+pub fn Pager.remove(edit self, address: Address) {
+  _ = @changed.swap_remove(address)
+  @records.remove(address.id)
+}
+
+// Fails unless these pages are all that the file holds.
+pub fn Pager.check_space(self, pages: [Address]) {
+  @records.check([summary_id] + pages.map(address => address.id))
+}
+
+pub fn Pager.commit(take self) -> blocks.Committed {
+  var store = take @records
+  if not @changed.is_empty() { store.write(summary_id, bytes.encode(@summary)) }
+  for address, contents in @changed { store.write(address.id, bytes.encode(contents.value)) }
+  store.commit()
+}
