@@ -1,0 +1,16 @@
+// Names for the tests of several modules.
+import random
+import ./names { Name }
+
+pub fn parse_all(typed: Str) -> List<Name> { typed.words().map(word => names.parse(word)) }
+
+// Short words in few letters, so that ties and repeats are common.
+pub fn crowded_word(edit rng: random.Rng) -> Text {
+  var word = ""
+  for _ in 0..=rng.below(5) { word.add(["a", "b", "र"][rng.below(3)]) }
+  word
+}
+
+pub fn crowded(edit rng: random.Rng, count: Size) -> List<Name> {
+  List.filled_by(count, _ => names.parse(crowded_word(edit rng)))
+}

@@ -1,0 +1,146 @@
+// Adds and removes names, and keeps every offset and radius exact as it does.
+import ./distance
+import ./names { Name }
+import ./page { Address, Branch, Entry, Page }
+import ./pager { Pager }
+import ./split
+
+// Returns, for each name in turn, the spelling that was already on file, or none if it was added.
+pub fn add(edit register: Pager, batch: [Name]) -> List<Text?> {
+  var on_file = Spellings(), earlier = List<Text?>()
+  look_up(register, register.summary.root, letters_of(batch), edit on_file)
+  for name in batch {
+    earlier.push(copy on_file.get(name.letters))
+    if on_file.has(name.letters) { continue }
+    insert(edit register, name)
+    on_file[name.letters] = name.spelling
+  }
+
+  earlier
+}
+
+// Every name on file, in order of its letters.
+pub fn all_names(register: Pager) -> List<Name> {
+  var found = List<Name>()
+  collect(register, register.summary.root, edit found)
+  found.sort_by(name => name.letters[..])
+  found
+}
+
+fn collect(register: Pager, address: Address, edit found: List<Name>) {
+  for entry in register.read(address).value.entries {
+    match entry.branch {
+      some(branch) => collect(register, branch.address, edit found)
+      none => found.push(entry.name)
+    }
+  }
+}
+
+type Wanted = Set<List<Char>>
+type Spellings = Map<List<Char>, Text>
+
+fn letters_of(batch: [Name]) -> Wanted { Set.of(batch.map(name => name.letters)) }
+
+// More names than this would rule out few branches, so it's quicker to read every page once.
+const few_names = 16
+
+fn may_hold(entry: Entry, wanted: Wanted) -> Bool {
+  wanted.size > few_names
+    or wanted.any(letters => distance.between(letters, entry.name.letters) <= entry.radius())
+}
+
+fn look_up(register: Pager, address: Address, wanted: Wanted, edit found: Spellings) {
+  for entry in register.read(address).value.entries {
+    if entry.branch is some(branch) {
+      if may_hold(entry, wanted) { look_up(register, branch.address, wanted, edit found) }
+    } else if wanted.has(entry.name.letters) {
+      found[entry.name.letters] = entry.name.spelling
+    }
+  }
+}
+
+fn insert(edit register: Pager, name: Name) {
+  root = register.summary.root
+  register.summary.name_count += 1
+  halves = insert_beneath(edit register, root, page.root_representative, name) else return
+  new_root = register.allocate(root.level + 1)
+  register.put(new_root, Page.around(page.root_representative, halves))
+  register.summary.root = new_root
+}
+
+// If the page had to split, returns the two entries that replace its own in the page above.
+fn insert_beneath(
+  edit register: Pager,
+  address: Address,
+  representative: [Char],
+  name: Name,
+) -> List<Entry>? {
+  var contents = register.take_out(address)
+  if address.level == 0 {
+    contents.entries.push(Entry { name, offset: distance.between(representative, name.letters) })
+  } else {
+    (at, edits) = nearest_entry(contents.entries, name)
+    edit entry = contents.entries[at]
+    edit branch = entry.branch else panic("the pager checks each page's level")
+    branch.radius = max(branch.radius, edits)
+    if insert_beneath(edit register, branch.address, entry.name.letters, name) is some(halves) {
+      contents.entries.remove(at)
+      contents.entries.append(Page.around(representative, halves).entries)
+    }
+  }
+
+  if contents.entries.size > register.summary.capacity {
+    return split_page(edit register, address, contents.entries)
+  }
+
+  register.put(address, contents)
+  none
+}
+
+// Returns the closest representative's position and distance. The tighter branch wins a tie.
+fn nearest_entry(entries: [Entry], name: Name) -> (Size, Size) {
+  ranks = entries.map(entry => (distance.between(entry.name.letters, name.letters), entry.radius()))
+  at = ranks.find_min_by(rank => rank) else panic("a page of branches is never empty")
+  (at, ranks[at].0)
+}
+
+// The caller measures the offsets of the two entries, since it knows which page they go in.
+fn split_page(edit register: Pager, address: Address, take entries: List<Entry>) -> List<Entry> {
+  (first, second) = split.in_two(entries)
+  sibling = register.allocate(address.level)
+  [put_half(edit register, address, first), put_half(edit register, sibling, second)]
+}
+
+fn put_half(edit register: Pager, address: Address, half: split.Half) -> Entry {
+  center = half.representative.letters
+  register.put(address, Page.around(center, half.entries))
+  radius = measure_radius(register, address, center)
+  Entry { name: half.representative, offset: 0, branch: Branch { address, radius } }
+}
+
+// The greatest number of edits from a page's representative to a name beneath it. Adding up the
+// offsets and radii would give a limit on that, but a looser one at each level.
+fn measure_radius(register: Pager, address: Address, representative: [Char]) -> Size {
+  var greatest: Size = 0
+  reach_farthest(register, address, representative, 0, edit greatest)
+  greatest
+}
+
+// `to_page` is the number of edits from `center` to this page's representative.
+fn reach_farthest(
+  register: Pager,
+  address: Address,
+  center: [Char],
+  to_page: Size,
+  edit greatest: Size,
+) {
+  for entry in register.read(address).value.entries {
+    if to_page + entry.offset + entry.radius() <= greatest { continue }
+    edits = distance.between(center, entry.name.letters)
+    if edits + entry.radius() <= greatest { continue }
+    match entry.branch {
+      some(branch) => reach_farthest(register, branch.address, center, edits, edit greatest)
+      none => greatest = edits
+    }
+  }
+}
