@@ -19,6 +19,15 @@ pub fn add(edit register: Pager, batch: [Name]) -> List<Text?> {
   earlier
 }
 
+// Returns, for each name in turn, the spelling that was removed, or none if it wasn't on file.
+pub fn remove(edit register: Pager, batch: [Name]) -> List<Text?> {
+  var removed = Spellings()
+  _ = remove_beneath(edit register, register.summary.root, letters_of(batch), edit removed)
+  register.summary.name_count -= removed.size
+  lower_root(edit register)
+  batch.map(name => removed.swap_remove(name.letters))
+}
+
 // Every name on file, in order of its letters.
 pub fn all_names(register: Pager) -> List<Name> {
   var found = List<Name>()
@@ -116,6 +125,73 @@ fn put_half(edit register: Pager, address: Address, half: split.Half) -> Entry {
   register.put(address, Page.around(center, half.entries))
   radius = measure_radius(register, address, center)
   Entry { name: half.representative, offset: 0, branch: Branch { address, radius } }
+}
+
+// Returns whether any name was removed. A representative outlives its name, because the distances
+// beneath it are measured from it. It goes when its page is empty or splits.
+fn remove_beneath(
+  edit register: Pager,
+  address: Address,
+  wanted: Wanted,
+  edit removed: Spellings,
+) -> Bool {
+  removed_before = removed.size
+  var contents = register.read(address).into_owned()
+  for at in reverse 0..contents.entries.size {
+    if not remove_from_entry(edit register, edit contents.entries[at], wanted, edit removed) {
+      contents.entries.remove(at)
+    }
+  }
+
+  if removed.size == removed_before { return false }
+  register.put(address, contents)
+  true
+}
+
+// Returns whether the entry stays in its page.
+fn remove_from_entry(
+  edit register: Pager,
+  edit entry: Entry,
+  wanted: Wanted,
+  edit removed: Spellings,
+) -> Bool {
+  address = entry.branch?.address else {
+    if not wanted.has(entry.name.letters) { return true }
+    removed[entry.name.letters] = entry.name.spelling
+    return false
+  }
+
+  if may_hold(entry, wanted) and remove_beneath(edit register, address, wanted, edit removed) {
+    if register.read(address).value.entries.is_empty() {
+      register.remove(address)
+      return false
+    }
+
+    entry.branch = Branch { address, radius: measure_radius(register, address, entry.name.letters) }
+  }
+
+  true
+}
+
+// Replaces a root that has one branch by the page beneath it, and one that has none by a leaf.
+fn lower_root(edit register: Pager) {
+  while register.summary.root.level > 0 {
+    root = register.summary.root
+    match register.read(root).value.entries {
+      [] => {
+        register.summary.root = register.allocate(0)
+        register.put(register.summary.root, Page { entries: [] })
+      }
+      [Entry { branch: some(only), .. }] => {
+        entries = register.take_out(only.address).entries
+        register.summary.root = only.address
+        register.put(only.address, Page.around(page.root_representative, entries))
+      }
+      else => return
+    }
+
+    register.remove(root)
+  }
 }
 
 // The greatest number of edits from a page's representative to a name beneath it. Adding up the

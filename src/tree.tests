@@ -30,16 +30,46 @@ test "a name is only added once, and keeps its first spelling" {
   expect spellings(register) == ["agra", "Rampur"]
 }
 
+test "removing a representative leaves the names beneath it" {
+  var register = pager.create("r", 5)
+  _ = add(edit register, parse_all("Raampur Devgarh Rampura Deogarh Rampur Deogadh Rampoor"))
+  expect remove(edit register, parse_all("RAMPUR Rampur Agra")) == ["Rampur", none, none]
+  expect top(register) == [("Deogarh", 1), ("Rampur", 2)]
+  expect spellings(register) == ["Deogadh", "Deogarh", "Devgarh", "Raampur", "Rampoor", "Rampura"]
+
+  // The radius follows the farthest name, and the representative's own name can come back.
+  _ = remove(edit register, parse_all("Rampoor"))
+  expect top(register) == [("Deogarh", 1), ("Rampur", 1)]
+  expect add(edit register, parse_all("Rampur")) == [none]
+}
+
+test "a tall tree shrinks to one page, whether its names go together or one at a time" {
+  var rng = random.new(1), register = pager.create("r", 3)
+  _ = add(edit register, crowded(edit rng, 100))
+  expect audit.check(register).levels >= 4
+  var everything = all_names(register)
+  rng.shuffle(edit everything)
+  for batch in everything.chunks(each(1, 20, 100)) {
+    expect remove(edit register, batch) == batch.map(name => some(name.spelling))
+    _ = audit.check(register)
+  }
+
+  expect audit.check(register) == audit.Census { names: 0, pages: 1, levels: 1 }
+}
+
 type SmallCapacity = Int where 3 <= it <= 6
 
 test "the tree agrees with a plain list" (seed: u32, capacity: SmallCapacity) {
   var rng = random.new(seed), register = pager.create("r", capacity), model = List<Text>()
-  for _ in 0..14 {
+  for _ in 0..20 {
     // A large batch is looked up in another way than a small one.
     batch = crowded(edit rng, [1, 2, 5, 30][rng.below(4)])
-    for at, earlier in add(edit register, batch) {
-      expect (earlier is not none) == model.has(batch[at].spelling)
-      model.push_unique(batch[at].spelling)
+    is_adding = rng.below(5) < 3
+    outcomes = if is_adding { add(edit register, batch) } else { remove(edit register, batch) }
+    for at, name in batch {
+      expect (outcomes[at] is not none) == model.has(name.spelling)
+      model.retain(spelling => spelling != name.spelling)
+      if is_adding { model.push(name.spelling) }
     }
 
     if rng.below(4) == 0 {
