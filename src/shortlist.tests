@@ -1,0 +1,17 @@
+fn best_of(room: Count, offers: [(Str, Size)]) -> Shortlist {
+  var best = Shortlist(room)
+  for (typed, edits) in offers { best.offer(names.parse(typed), edits) }
+  best
+}
+
+test "the fewest edits win, and then the alphabet, whatever the capitals" {
+  best = best_of(3, [("Puri", 2), ("Zira", 1), ("Pura", 2), ("agra", 2), ("Pura", 2), ("Ara", 3)])
+  expect best.matches.map(found => found.name.spelling) == ["Zira", "agra", "Pura"]
+}
+
+test "nothing is ruled out while there's room, or while it could win a tie" {
+  expect not best_of(2, [("Pura", 2)]).rules_out_all(99)
+  full = best_of(1, [("Pura", 2)])
+  expect full.rules_out_all(3) and not full.rules_out_all(2)
+  expect full.rules_out(2, "puri".char_list()) and not full.rules_out(2, "agra".char_list())
+}
