@@ -86,7 +86,8 @@ fn insert_beneath(
 ) -> List<Entry>? {
   var contents = register.take_out(address)
   if address.level == 0 {
-    contents.entries.push(Entry { name, offset: distance.between(representative, name.letters) })
+    offset = distance.between(representative, name.letters)
+    contents.entries.push(Entry { name: copy name, offset })
   } else {
     (at, edits) = nearest_entry(contents.entries, name)
     edit entry = contents.entries[at]
