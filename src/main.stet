@@ -3,8 +3,10 @@
 import cli
 import io
 import system
+import ./audit
 import ./blocks
 import ./names { Name }
+import ./outline
 import ./pager { Pager }
 import ./search
 import ./shortlist
@@ -18,6 +20,9 @@ type Command =
   | add(folder: cli.File, Batch)              // put names on file
   | remove(folder: cli.File, Batch)           // take names off file
   | find(folder: cli.File, name: Text, Find)  // show the closest names, with their edits
+  | list(folder: cli.File)                    // show every name
+  | tree(folder: cli.File)                    // show the pages and their representatives
+  | check(folder: cli.File)                   // read every page, and check its distances
 
 data Init {
   page_entries: pager.Capacity = 64,  // how many entries fill a page
@@ -75,6 +80,9 @@ fn run(command: Command) -> Outcome {
     :add(folder, batch) => add(folder.path(), read_batch(batch))
     :remove(folder, batch) => remove(folder.path(), read_batch(batch))
     :find(folder, name, options) => find(folder.path(), parse_name(name, "the name"), options.count)
+    :list(folder) => list(folder.path())
+    :tree(folder) => Outcome { lines: outline.lines(pager.open_to_read(folder.path())) }
+    :check(folder) => check(folder.path())
   }
 }
 
@@ -114,6 +122,16 @@ fn find(folder: Path, name: Name, count: shortlist.Count) -> Outcome {
   pages = counted(answer.pages_read, "page")
   lines.push("{comparisons}, {pages} read, {counted(register.summary.name_count, "name")} on file")
   Outcome { lines }
+}
+
+fn list(folder: Path) -> Outcome {
+  Outcome { lines: tree.all_names(pager.open_to_read(folder)).map(name => name.spelling) }
+}
+
+fn check(folder: Path) -> Outcome {
+  census = audit.check(pager.open_to_read(folder))
+  size = "{counted(census.names, "name")} in {counted(census.pages, "page")}"
+  Outcome { lines: ["sound: {size}, {counted(census.levels, "level")}"] }
 }
 
 fn counted(count: Int, noun: Str) -> Text { count.with_noun(noun, "{noun}s") }

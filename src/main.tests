@@ -32,6 +32,38 @@ test "a typist adds, finds and removes names" with scenarios {
   })
 }
 
+test "a removed representative still heads its page, but isn't on file" with scenarios {
+  with_register(() => {
+    _ = run_command("remove r Rampur")
+    expect run_command("list r").stdout == "Deogadh\nDeogarh\nDevgarh\nRaampur\nRampura\n"
+    expect run_command("check r").stdout == "sound: 5 names in 3 pages, 2 levels\n"
+    expect run_command("tree r").stdout.lines() == [
+      "[Deogarh] radius 1",
+      "  Deogadh",
+      "  Deogarh",
+      "  Devgarh",
+      "[Rampur] radius 1",
+      "  Raampur",
+      "  Rampura",
+    ]
+  })
+}
+
+test "damage to any block is reported by each command that needs it" with scenarios {
+  block = each(0, 2, 3, 4, 5)  // All but the list of free blocks, which a reader doesn't need.
+  with_register(() => {
+    var pages = scenarios.read_file_bytes("r/pages") else panic("the register was just made")
+    pages[block * 1024 + 20] ^= 1
+    scenarios.write_file("r/pages", pages)
+    message = "the register is damaged: the checksum of block {block} is wrong"
+    for arguments in ["find r x -n 9", "list r", "tree r", "check r", "add r Rampur Deogarh"] {
+      expect run_command(arguments) == refusal(3, message)
+    }
+
+    expect scenarios.read_file_bytes("r/pages") == pages
+  })
+}
+
 test "a bad request is refused, and changes nothing" with scenarios {
   with_register(() => {
     before = scenarios.read_file_bytes("r/pages")
