@@ -1,5 +1,7 @@
 // These tests run the real main on a simulated machine.
-import server/scenarios { CommandResult, run_command, start_command }
+import server/scenarios {
+  CommandResult, check_all_or_nothing, check_concurrent, run_command, start_command,
+}
 
 const villages = "Raampur\nDevgarh\r\n\n Rampura\nDeogarh\nRampur\nDeogadh"
 
@@ -89,4 +91,68 @@ test "a reader that goes away ends the tool with 141" with scenarios {
     process.close_output()
     expect process.wait_for_exit(1m) == 141
   })
+}
+
+// Starts with a full root over full pages, so that one more name splits at both levels.
+fn with_full_register(scene: fn()) {
+  scenarios.run(main, autostart: false, () => {
+    _ = run_command("init r --page-entries 3")
+    _ = run_command("add r Rampur Raampur Deogarh Devgarh Kotla Kotli Rampura")
+    expect run_command("check r").stdout == "sound: 7 names in 4 pages, 2 levels\n"
+    scene()
+  })
+}
+
+table Change     | arguments: Text                        | census: Str {
+  split_root     | "add r Rampoor"                        | "8 names in 7 pages, 3 levels"
+  long_name      | "add r Kotl{"a".repeat(600)}"          | "8 names in 4 pages, 2 levels"
+  representative | "remove r Rampur"                      | "6 names in 4 pages, 2 levels"
+  lower_root     | "remove r Deogarh Devgarh Kotla Kotli" | "3 names in 1 page, 1 level"
+}
+
+const reads: List<Text> = ["tree r", "check r", "find r Rampoor"]
+
+test "each change that's tried under faults reshapes the tree as it's meant to" with scenarios {
+  change = each(Change.all)
+  with_full_register(() => {
+    expect run_command(change.arguments).exit_code == 0
+    expect run_command("check r").stdout == "sound: {change.census}\n"
+  })
+}
+
+test "a kill, a power cut or a failing disk leaves all of a change or none" with scenarios {
+  change = each(Change.all)
+  with_full_register(() => check_all_or_nothing(change.arguments, reads: reads))
+}
+
+test "an interrupted init leaves an empty register or none" with scenarios {
+  scenarios.run(main, autostart: false, () => check_all_or_nothing("init r", reads: reads))
+}
+
+test "a change that only fits in the journal is reported as made, and is kept" with scenarios {
+  with_full_register(() => {
+    // This is room for the journal, but not for the three new pages as well.
+    scenarios.main_host().edit_disk(disk => disk.free_bytes = 9 * 1024)
+    added = run_command("add r Rampoor")
+    expect added.exit_code == 0 and added.stdout == "added: Rampoor\n"
+    expect added.stderr.contains("the change is saved in the journal, but not yet in the pages")
+    expect run_command("find r Rampoor -n 1").stdout.starts_with("0\tRampoor\n")
+
+    scenarios.main_host().edit_disk(disk => disk.free_bytes = 1 << 30)
+    expect run_command("add r Rampoor") == CommandResult { stdout: "already on file: Rampoor\n" }
+    expect scenarios.read_file_bytes("r/journal") is none
+    expect run_command("check r").stdout == "sound: 8 names in 7 pages, 3 levels\n"
+  })
+}
+
+table Typist | arguments: Str {
+  splitting  | "add r Rampoor"
+  adding     | "add r Kotlaa Rampoor"
+  removing   | "remove r Rampur Kotla Kotli"
+  finding    | "find r Rampoor"
+}
+
+test "two typists at once act as if one went after the other" with scenarios {
+  (first, second) = (each(Typist.all), each(Typist.all))
+  with_full_register(() => check_concurrent(first.arguments, second.arguments, reads: reads))
 }
