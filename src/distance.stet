@@ -16,6 +16,10 @@ pub spec fn edits(a: [Char], b: [Char]) -> Int {
 pub fn between(a: [Char], b: [Char]) -> Size {
   claim result == edits(a, b)
 
+  // A split compares names with themselves, which would take seconds for a very long one.
+  proof is_zero_only_if_equal(a, b)
+  if a == b { return 0 }
+
   // One row of the usual table: the edits from the letters of `a` so far to each prefix of `b`.
   var row = List.filled_by(b.size + 1, j => j)
   for i, letter in a {

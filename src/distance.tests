@@ -36,3 +36,8 @@ test "the distance is the fewest single edits, made in any order" {
     }
   }
 }
+
+test "a very long name is compared with itself at once" {
+  long = "ab".repeat(500_000)
+  expect apart(long, long) == 0
+}
