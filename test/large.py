@@ -1,0 +1,107 @@
+#!/usr/bin/env python3
+"""Runs the built program on a large register, with real kills and several typists at once."""
+import os
+import random
+import subprocess
+import time
+from concurrent.futures import ThreadPoolExecutor
+
+PROGRAM = os.environ["PROGRAM"]
+rng = random.Random(1)
+
+
+def run(*arguments, names=()):
+    typed = "".join(f"{name}\n" for name in names)
+    done = subprocess.run(
+        [PROGRAM, *arguments], input=typed, stdout=subprocess.PIPE, encoding="utf-8", check=True
+    )
+    return done.stdout.splitlines()
+
+
+def village():
+    syllables = (
+        rng.choice("k kh g ch j t d dh n p b bh m r l v sh s h".split())
+        + rng.choice("a a aa i ee u e o".split())
+        for _ in range(rng.randint(1, 3))
+    )
+    return "".join(syllables) + rng.choice(["", "pur", "gaon", "garh", "nagar", "wadi", "palli"])
+
+
+def villages(count):
+    found = {}
+    while len(found) < count:
+        found[village()] = None
+    return list(found)
+
+
+def edits(a, b):
+    row = list(range(len(b) + 1))
+    for i, x in enumerate(a):
+        above, row = row, [i + 1]
+        for j, y in enumerate(b):
+            row.append(min(above[j] + (x != y), above[j + 1] + 1, row[j] + 1))
+    return row[-1]
+
+
+def expect_exactly(folder, names):
+    run("check", folder)
+    assert run("list", folder) == sorted(names)
+
+
+def test_large_register():
+    names = villages(60_000)
+    run("init", "large")
+    run("add", "large", "--from", "-", names=names)
+
+    # Every representative goes, along with a sixth of the other names.
+    outline = (line.strip() for line in run("tree", "large"))
+    going = {line[1 : line.index("]")] for line in outline if line.startswith("[")}
+    going.update(names[:10_000])
+    run("remove", "large", "--from", "-", names=sorted(going))
+    staying = [name for name in names if name not in going]
+    expect_exactly("large", staying)
+
+    for query in ["rampoor", min(going), staying[0] + "a"]:
+        *matches, summary = run("find", "large", query, "-n", "10")
+        closest = sorted((edits(query, name), name) for name in staying)[:10]
+        assert matches == [f"{count}\t{name}" for count, name in closest], query
+        comparisons = int(summary.split()[0].replace(",", ""))
+        assert comparisons < len(staying) / 3, summary
+
+
+def test_kills_during_commits():
+    names = villages(12_000)
+    run("init", "killed", "--page-entries", "4")
+    on_file = []
+    for start in range(0, len(names), 1000):
+        batch = names[start : start + 1000]
+        typist = subprocess.Popen([PROGRAM, "add", "killed", *batch], stdout=subprocess.DEVNULL)
+        while typist.poll() is None and not os.path.exists("killed/journal"):
+            pass
+        time.sleep(rng.random() / 1000)
+        typist.kill()
+        typist.wait()
+
+        # The journal had been saved, so the whole batch is there.
+        on_file += batch
+        expect_exactly("killed", on_file)
+        run("add", "killed", batch[0])
+        assert not os.path.exists("killed/journal")
+
+
+def test_typists_at_once():
+    names = villages(120)
+    run("init", "shared", "--page-entries", "3")
+
+    def add_and_find(name):
+        assert run("add", "shared", name) == [f"added: {name}"]
+        assert run("find", "shared", name)[0] == f"0\t{name}"
+
+    with ThreadPoolExecutor(6) as typists:
+        list(typists.map(add_and_find, names))
+    expect_exactly("shared", names)
+
+
+test_large_register()
+test_kills_during_commits()
+test_typists_at_once()
