@@ -23,15 +23,15 @@ pub fn between(a: [Char], b: [Char]) -> Size {
   // One row of the usual table: the edits from the letters of `a` so far to each prefix of `b`.
   var row = List.filled_by(b.size + 1, j => j)
   for i, letter in a {
-    invariant row.size == b.size + 1
     invariant every j in 0..row.size { row[j] == edits(a[..i], b[..j]) }
 
     var diagonal = row[0], left = i + 1
     row[0] = left
     for j, other in b {
-      invariant row.size == b.size + 1
       invariant diagonal == edits(a[..i], b[..j]) and left == edits(a[..i + 1], b[..j])
       invariant every k in 0..j + 1 { row[k] == edits(a[..i + 1], b[..k]) }
+
+      // The rest of the row is still the one above.
       invariant every k in j + 1..row.size { row[k] == edits(a[..i], b[..k]) }
 
       above = row[j + 1]

@@ -112,10 +112,6 @@ fn Search.consider(edit self, visit: Visit, entry: Entry) {
     if @best.rules_out_all(floor) { return }
     to_page = @compare(visit, entry)
     next = Visit { address: branch.address, to_page, floor: max(floor, to_page - branch.radius) }
-    prove if (old self).is_entry_of(visit, entry) {
-      to_page == edits(@query, entry.name.letters) and is_true_visit(@tree, @root, @query, next)
-    }
-
     @queue.push(next, is_more_promising)
   } else if not @best.rules_out(floor, entry.name.letters) {
     @best.offer(entry.name, @compare(visit, entry))

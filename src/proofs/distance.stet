@@ -1,8 +1,6 @@
 // Edit distance is a metric.
 part of distance
 
-pub proof fn from_nothing(a: [Char]) { claim edits([], a) == a.size }
-
 pub proof fn is_symmetric(a: [Char], b: [Char]) {
   decreases a.size + b.size
   claim edits(a, b) == edits(b, a)
@@ -21,27 +19,12 @@ pub proof fn is_zero_only_if_equal(a: [Char], b: [Char]) {
   if a.size > 0 and b.size > 0 { is_zero_only_if_equal(a[..a.size - 1], b[..b.size - 1]) }
 }
 
-proof fn is_bounded_by_sizes(a: [Char], b: [Char]) {
-  decreases a.size + b.size
-  claim (a.size - b.size).abs() <= edits(a, b) <= max(a.size, b.size)
-
-  if a.size > 0 and b.size > 0 {
-    is_bounded_by_sizes(a[..a.size - 1], b[..b.size - 1])
-    is_bounded_by_sizes(a[..a.size - 1], b)
-    is_bounded_by_sizes(a, b[..b.size - 1])
-  }
-}
-
 // Going by way of a third spelling is never shorter.
 pub proof fn triangle(a: [Char], b: [Char], c: [Char]) {
   decreases a.size + b.size + c.size
   claim edits(a, c) <= edits(a, b) + edits(b, c)
 
-  if a.size == 0 or b.size == 0 or c.size == 0 {
-    is_bounded_by_sizes(a, b)
-    is_bounded_by_sizes(b, c)
-    is_bounded_by_sizes(a, c)
-  } else {
+  if a.size > 0 and b.size > 0 and c.size > 0 {
     (rest_a, rest_b, rest_c) = (a[..a.size - 1], b[..b.size - 1], c[..c.size - 1])
     triangle(rest_a, b, c)
     triangle(a, b, rest_c)

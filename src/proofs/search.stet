@@ -54,6 +54,7 @@ proof fn form_a_triangle(query: [Char], a: [Char], b: [Char]) {
     <= edits(a, b)
     <= edits(query, a) + edits(query, b)
 
+  // Each name takes its turn as the one in the middle.
   distance.triangle(query, a, b)
   distance.triangle(query, b, a)
   distance.triangle(a, query, b)
