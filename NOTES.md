@@ -14,3 +14,14 @@ SPEC.md leaves these open. Each has the answer that the program gives today.
 5. Adding or removing a name, even a representative, never hides or repeats another name.
 6. A change that was reported is kept. One that's killed, even in a split, happens whole or not at all.
 7. A damaged file is reported, and never answered from as if it were whole.
+
+## Other rules
+- Spaces around a name are dropped, and a run of them inside it becomes one. A name has no limit on its length.
+- Letters are ordered by their Unicode numbers, with capitals ignored. `list` uses the same order as ties do.
+- A name that's blank, isn't UTF-8 or has a control character refuses its whole batch. Blank lines in a `--from` file are skipped.
+- All the names of one `add` or `remove` are one change. Adding a name that's on file isn't an error, and a name that isn't on file doesn't stop the others from being removed.
+- Only `init` makes a register, so a mistyped folder is an error and not a new register.
+- A comparison is one count of the edits between the query and a name or a representative.
+- A removed name that was a representative stays in the file as a signpost, until its page is empty or splits. `tree` shows it, but `find` and `list` never do. Removal doesn't erase a name's bytes for certain.
+- Empty pages are freed and used again. Thin pages aren't merged, and the file never shrinks.
+- If a change reaches the journal but can't be copied into the pages, as on a full disk, it counts as made, with a warning. After exit code 3 a change may or may not have been made, and it's safe to run it again.
