@@ -60,3 +60,12 @@ test "a lost block, a shared one and a broken chain are reported" {
   records.write_piece(id, [], 9)
   expect records.read(id) fails Error.damaged("there's no block 9")
 }
+
+test "a record that shrinks frees the rest of its chain" {
+  var records = open("r", :create)
+  id = records.add()
+  records.write(id, List.filled(Length.long.size, u8(1)))
+  records.write(id, [2])
+  expect records.read(id) == [2] and records.chain(free_list).size == 3
+  expect records.check([id]) succeeds
+}
