@@ -45,12 +45,18 @@ pub fn closest(
     are_closest(result.matches, names_at(tree, register.summary.root), query, count)
   }
 
+  // It reports the work that it really did.
+  claim if succeeds { result.comparisons == distance.between.calls.size }
+  claim if succeeds { result.pages_read == Pager.read.calls.size }
+
   root = register.summary.root
   var search = Search { query: copy query, best: Shortlist(count), tree, root: proof_only(root) }
   search.queue.push(Visit { address: root, to_page: query.size, floor: 0 }, is_more_promising)
   var pages_read: Size = 0
   loop {
     invariant search.query == query and search.best.room == count
+    invariant search.comparisons == distance.between.calls.size
+    invariant pages_read == Pager.read.calls.size
     invariant identical(search.tree, tree) and search.root == root
     invariant if is_sound(tree, root) and has_read_from(tree) {
       search.is_truthful() and every name in names_at(tree, root) { search.tracks(name) }

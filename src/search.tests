@@ -1,5 +1,6 @@
 import random
 import system { FakeDisk }
+import ./audit
 import ./samples { crowded, crowded_word, parse_all }
 import ./tree as changes
 
@@ -43,6 +44,29 @@ test "a far branch is skipped, unless its names are needed" {
 
   all = closest(register, "rampoor".char_list(), Int.max_value())
   expect all.matches.size == 6 and all.comparisons == 6 and all.pages_read == 3
+}
+
+// Counts the names and representatives beneath a page, but not one that represents its own page.
+fn strangers(register: Pager, address: Address, representative: [Char]) -> Int {
+  var total = 0
+  for entry in register.read(address).value.entries {
+    letters = entry.name.letters
+    if letters != representative { total += 1 }
+    if entry.branch is some(branch) { total += strangers(register, branch.address, letters) }
+  }
+
+  total
+}
+
+test "a search that can skip nothing counts its work at every level" {
+  var rng = random.new(1), register = pager.create("r", 3)
+  _ = changes.add(edit register, crowded(edit rng, 200))
+  census = audit.check(register)
+  expect census.levels >= 5
+
+  answer = closest(register, "abx".char_list(), Int.max_value())
+  expect answer.comparisons == strangers(register, register.summary.root, [])
+  expect answer.pages_read == census.pages
 }
 
 type SmallCapacity = Int where 3 <= it <= 6
