@@ -3,6 +3,7 @@
 // A commit saves every changed block in the journal, copies them into the file, and removes the
 // journal. Saving the journal is the moment at which the change happens. If a run finds a journal,
 // it treats those blocks as changed, so a reader sees them and the next commit copies them again.
+// The first commit saves the whole file at once, so a file that's empty has been damaged.
 import bytes { Bytes }
 import crc
 import io
@@ -26,38 +27,50 @@ pub type Access = read_only | change | create
 data Header { block_count: Number, commits: u32 }
 Header is Bytes { is_saved = true }
 
-data Journal { commits: u32, blocks: Map<Number, List<u8>> }
+// A journal also has the blocks of the `unfinished` commits just before its own.
+data Journal { commits: u32, unfinished: u32 = 0, blocks: Map<Number, List<u8>> }
 Journal is Bytes { is_saved = true }
 
 pub type BlockFile {
   folder: Path,
-  file: io.File,
+  file: io.File?,  // There's none before the first commit.
   lock: io.Lock,
   header: Header,
+  unfinished: u32 = 0,             // How many commits the journal held.
   changed: Map<Number, List<u8>>,  // Contents that the file may not have yet.
 }
 
 // Waits for its turn. Readers share a turn, and it lasts until the result is dropped.
 pub fn open(folder: Path, access: Access) -> BlockFile {
+  // Only readers share a turn, and nobody looks at the files before theirs.
+  claim before io.lock(_, _, is_shared) { is_shared == (access is :read_only) }
+  claim before open_file { io.lock returned _ }
+  claim before read_journal { io.lock returned _ }
+
   if access is :create { io.make_folders(folder) }
-  (lock, file) = open_files(folder, access) catch io.Error { reason: :missing, .. } {
+  lock = io.lock(
+    "{folder}/",
+    shared: access is :read_only,
+  ) catch io.Error { reason: :missing, .. } {
     fail Error.no_register
   }
 
   var blocks = BlockFile {
     folder,
-    file,
+    file: open_file(folder, access),
     lock,
     header: Header { block_count: 1, commits: 0 },
     changed: Map(),
   }
 
   journal = read_journal(folder)
-  is_new = journal is none and blocks.file.size() == 0
+  is_new = journal is none and blocks.file is none
   if access is :create {
     if not is_new { fail Error.already_exists }
   } else if is_new {
     fail Error.no_register
+  } else if blocks.file is none {
+    fail Error.damaged("there's a journal, but no pages")
   } else {
     blocks.load(journal)
   }
@@ -65,16 +78,13 @@ pub fn open(folder: Path, access: Access) -> BlockFile {
   blocks
 }
 
-fn open_files(folder: Path, access: Access) -> (io.Lock, io.File) {
-  lock = io.lock("{folder}/", shared: access is :read_only)
+fn open_file(folder: Path, access: Access) -> io.File? {
   path: Path = "{folder}/{pages_file}"
-  file = match access {
-    :read_only => io.open(path)
-    :change => io.open_to_write(path, create: false)
-    :create => io.open_to_write(path)
+  some(
+    if access is :read_only { io.open(path) } else { io.open_to_write(path, create: false) }
+  ) catch io.Error { reason: :missing, .. } {
+    none
   }
-
-  (lock, file)
 }
 
 fn read_journal(folder: Path) -> Journal? {
@@ -85,20 +95,20 @@ fn read_journal(folder: Path) -> Journal? {
 
 // Sets the header to the one that the next commit will write.
 fn BlockFile.load(edit self, take found: Journal?) {
-  journal = take found else {
-    @header = @read_header()
-    @header.commits = @header.commits +% 1
-    return
+  if take found is some(journal) {
+    // The file's own header is from one of the journal's commits or just before them, unless a
+    // power cut tore it.
+    own = some(@read_header()) catch Error(_) { none }
+    @unfinished = journal.unfinished +% 1
+    if own is some(header) and journal.commits -% header.commits > @unfinished {
+      fail Error.damaged("the journal belongs to another copy of the pages")
+    }
+
+    @changed = journal.blocks
   }
 
-  // The file's own header is from before the journal or after it, unless a power cut tore it.
-  own = some(@read_header()) catch Error(_) { none }
-  if own is some(header) and journal.commits -% header.commits > 1 {
-    fail Error.damaged("the journal belongs to another copy of the pages")
-  }
-
-  @changed = journal.blocks
   @header = @read_header()
+  @header.commits +%= 1
 }
 
 fn BlockFile.read_header(self) -> Header {
@@ -112,7 +122,8 @@ pub fn BlockFile.count(self) -> Number { @header.block_count }
 
 pub fn BlockFile.read(self, number: Number) -> List<u8> {
   if @changed.get(number) is some(content) { return content }
-  block = @file.read_exact(number * block_size, block_size)
+  file = @file else panic("a new file's blocks are all changed ones")
+  block = file.read_exact(number * block_size, block_size)
     else fail Error.damaged("the file ends before block {number}")
 
   unseal(number, block) else fail Error.damaged("the checksum of block {number} is wrong")
@@ -140,21 +151,44 @@ pub type Committed = in_place | only_in_journal(io.Error)
 pub fn BlockFile.commit(take self) -> Committed {
   // The file is only touched once the journal is safe, and the journal stays until the file is.
   claim before io.File.write_at { io.save returned _ }
+  claim before io.File.resize { io.save returned _ and io.File.write_at never called }
   claim before io.remove { io.File.sync returned _ }
   claim before io.File.write_at { io.File.sync never called }
 
   if @changed.is_empty() { return :in_place }
   @write(header_block, bytes.encode(@header))
-  journal = Journal { commits: @header.commits, blocks: replace(edit @changed, Map()) }
-  journal_path: Path = "{@folder}/{journal_file}"
+  file = @file else {
+    @save_new_file()
+    return :in_place
+  }
+
+  blocks = replace(edit @changed, Map())
+  apply(@folder, file, @count(), Journal {
+    commits: @header.commits,
+    unfinished: @unfinished,
+    blocks,
+  })
+}
+
+fn BlockFile.save_new_file(self) {
+  var whole = List<u8>()
+  for number in 0..@changed.size { whole.append(seal(number, @changed[number])) }
+  io.save_new("{@folder}/{pages_file}", whole)
+}
+
+fn apply(folder: Path, file: io.File, count: Number, journal: Journal) -> Committed {
+  journal_path: Path = "{folder}/{journal_file}"
   io.save(journal_path, seal(header_block, bytes.encode(journal)))
 
   {
+    // Space that the file gained before a failed sync stays lost, even if it's written again, until
+    // it's cut off.
+    if journal.unfinished > 0 { file.resize(journal.tail_start(count) * block_size) }
     for number, content in journal.blocks {
-      @file.write_at(number * block_size, seal(number, content))
+      file.write_at(number * block_size, seal(number, content))
     }
 
-    @file.sync()
+    file.sync()
 
     // If a power cut brings the journal back, it only repeats what the file has.
     io.remove(journal_path, durable: false)
@@ -163,6 +197,15 @@ pub fn BlockFile.commit(take self) -> Committed {
   }
 
   :in_place
+}
+
+// The journal has every block from this one to the end of a file of `count` blocks.
+fn Journal.tail_start(self, count: Number) -> Number {
+  claim every number in result..count { @blocks.has(number) }
+
+  var start = count
+  while start > 1 and @blocks.has(start - 1) { start -= 1 }
+  start
 }
 
 // The checksum covers the number too, so a block that's in the wrong place is noticed.

@@ -84,3 +84,47 @@ test "a journal that's damaged, or is beside an older copy of the pages, is repo
   Fs.files["r/journal"][100] ^= 1
   expect marks() fails Error.damaged("the journal's checksum is wrong")
 }
+
+test "an old journal beside newer pages is reported" {
+  _ = fill(:create, 1, 6)
+  fill_journal_only(6, 7)
+  stale = copy Fs.files["r/journal"]
+
+  // The first of these also finishes the journal's own change.
+  for _ in 0..each(1, 2, 3) { _ = fill(:change, 1, 8) }
+  Fs.files["r/journal"] = stale
+  expect marks() fails Error.damaged("the journal belongs to another copy of the pages")
+}
+
+test "changes can pile up in the journal, however many of them reached the file's header" {
+  _ = fill(:create, 1, 6)
+  var versions: List<List<u8>> = [Fs.files["r/pages"]]
+  for count in [6, 12, 24] {
+    fill_journal_only(count, u8(count))
+    versions.push(Fs.files["r/pages"])
+  }
+
+  Fs.files["r/pages"] = versions[each(0..4)]
+  expect marks() == List.filled(24, u8(24))
+  expect fill(:change, 1, 5) is :in_place
+  expect marks() == [u8(5)] + List.filled(23, u8(24))
+}
+
+test "a journal that has lost its pages is reported" {
+  _ = fill(:create, 1, 6)
+  fill_journal_only(6, 7)
+  io.remove("r/pages")
+  expect marks() fails Error.damaged("there's a journal, but no pages")
+  expect open("r", :create) fails Error.already_exists
+}
+
+test "blocks that were added before a failed sync survive a power cut after the next commit" {
+  _ = fill(:create, 1, 6)
+  Disk.syncs_before_failure = 2  // The journal and its folder.
+  expect fill(:change, 12, 7) is :only_in_journal(_)
+  Disk.syncs_before_failure = none
+  expect fill(:change, 1, 7) is :in_place
+  io.sync("r")  // The journal is gone for good.
+  Disk.restart(each(0..10))
+  expect marks() == List.filled(12, u8(7))
+}

@@ -66,6 +66,21 @@ test "damage to any block is reported by each command that needs it" with scenar
   })
 }
 
+test "pages that are cut short, even to nothing, are reported and left alone" with scenarios {
+  size = each(0, 1, 1023)
+  with_register(() => {
+    pages = scenarios.read_file_bytes("r/pages") else panic("the register was just made")
+    scenarios.write_file("r/pages", pages[..size])
+    for arguments in ["find r x", "list r", "tree r", "check r", "add r x", "remove r x"] {
+      expect run_command(arguments)
+        == refusal(3, "the register is damaged: the file ends before block 0")
+    }
+
+    expect run_command("init r") == refusal(2, "that folder already has a register")
+    expect scenarios.read_file_bytes("r/pages") == copy pages[..size]
+  })
+}
+
 test "a bad request is refused, and changes nothing" with scenarios {
   with_register(() => {
     before = scenarios.read_file_bytes("r/pages")
@@ -155,4 +170,9 @@ table Typist | arguments: Str {
 test "two typists at once act as if one went after the other" with scenarios {
   (first, second) = (each(Typist.all), each(Typist.all))
   with_full_register(() => check_concurrent(first.arguments, second.arguments, reads: reads))
+}
+
+test "of two inits at once, only one starts the register" with scenarios {
+  other = each("init r --page-entries 4", "add r Rampur", "find r Rampur")
+  scenarios.run(main, autostart: false, () => check_concurrent("init r", other, reads: reads))
 }
