@@ -4,6 +4,9 @@
 // journal. Saving the journal is the moment at which the change happens. If a run finds a journal,
 // it treats those blocks as changed, so a reader sees them and the next commit copies them again.
 // The first commit saves the whole file at once, so a file that's empty has been damaged.
+//
+// An older version of a block has a good checksum of its own. So the file ends with a ledger, which
+// lists every block's checksum, and the header has the ledger's.
 import bytes { Bytes }
 import crc
 import io
@@ -24,7 +27,8 @@ pub type Error = no_register | already_exists | damaged(Text)
 pub type Access = read_only | change | create
 
 // `commits` ties a journal to its file, in case one of them is restored without the other.
-data Header { block_count: Number, commits: u32 }
+// A file from before there were ledgers has none until its next commit.
+data Header { block_count: Number, commits: u32, ledger_checksum: u32? = none }
 Header is Bytes { is_saved = true }
 
 // A journal also has the blocks of the `unfinished` commits just before its own.
@@ -36,6 +40,7 @@ pub type BlockFile {
   file: io.File?,  // There's none before the first commit.
   lock: io.Lock,
   header: Header,
+  ledger: List<u32> = [],          // By block number. The header's place is unused.
   unfinished: u32 = 0,             // How many commits the journal held.
   changed: Map<Number, List<u8>>,  // Contents that the file may not have yet.
 }
@@ -109,7 +114,47 @@ fn BlockFile.load(edit self, take found: Journal?) {
 
   @header = @read_header()
   @header.commits +%= 1
+  @ledger = @read_ledger()
 }
+
+fn BlockFile.read_ledger(self) -> List<u32> {
+  expected = @header.ledger_checksum else {
+    if @file is some(file) and file.size() > @count() * block_size {
+      fail Error.damaged("the header doesn't match the ledger")
+    }
+
+    return []
+  }
+
+  size = @count() * checksum_size
+  var saved = List<u8>()
+  for at in 0..size.ceil_div(content_size) { saved.append(@read(@count() + at)) }
+  saved.truncate(size)
+  if crc.crc32c(0, saved) != expected { fail Error.damaged("the header doesn't match the ledger") }
+  saved.chunks(checksum_size).filter_map(piece => piece.le32(0))
+}
+
+// Enters the changed blocks, and any that it lacks. Returns the number of the block after it.
+fn BlockFile.write_ledger(edit self) -> Number {
+  var saved = List.filled(checksum_size, u8(0))
+  for number in 1..@count() {
+    is_listed = number < @ledger.size and not @changed.has(number)
+    saved.put_le32(if is_listed { @ledger[number] } else { checksum(number, @read(number)) })
+  }
+
+  @header.ledger_checksum = crc.crc32c(0, saved)
+  saved.grow_to(saved.size.round_up(content_size), 0)
+  var end = @count()
+  for piece in saved.chunks(content_size) {
+    @changed[end] = piece
+    end += 1
+  }
+
+  end
+}
+
+// Without one, a block that's been replaced by an older version of itself isn't noticed.
+pub fn BlockFile.has_ledger(self) -> Bool { @header.ledger_checksum is not none }
 
 fn BlockFile.read_header(self) -> Header {
   var at = 0
@@ -117,7 +162,7 @@ fn BlockFile.read_header(self) -> Header {
     else fail Error.damaged("the header can't be read")
 }
 
-// The number of blocks, including the header.
+// The number of blocks, including the header but not the ledger.
 pub fn BlockFile.count(self) -> Number { @header.block_count }
 
 pub fn BlockFile.read(self, number: Number) -> List<u8> {
@@ -126,7 +171,12 @@ pub fn BlockFile.read(self, number: Number) -> List<u8> {
   block = file.read_exact(number * block_size, block_size)
     else fail Error.damaged("the file ends before block {number}")
 
-  unseal(number, block) else fail Error.damaged("the checksum of block {number} is wrong")
+  content = unseal(number, block) else fail Error.damaged("the checksum of block {number} is wrong")
+  if number != header_block and @ledger.get(number) is some(listed) and block.le32(0) != listed {
+    fail Error.damaged("block {number} is from another version of the register")
+  }
+
+  content
 }
 
 // Pads the content with zeros. Nothing is saved before `commit`.
@@ -155,7 +205,8 @@ pub fn BlockFile.commit(take self) -> Committed {
   claim before io.remove { io.File.sync returned _ }
   claim before io.File.write_at { io.File.sync never called }
 
-  if @changed.is_empty() { return :in_place }
+  if @changed.is_empty() and @has_ledger() { return :in_place }
+  end = @write_ledger()
   @write(header_block, bytes.encode(@header))
   file = @file else {
     @save_new_file()
@@ -163,11 +214,7 @@ pub fn BlockFile.commit(take self) -> Committed {
   }
 
   blocks = replace(edit @changed, Map())
-  apply(@folder, file, @count(), Journal {
-    commits: @header.commits,
-    unfinished: @unfinished,
-    blocks,
-  })
+  apply(@folder, file, end, Journal { commits: @header.commits, unfinished: @unfinished, blocks })
 }
 
 fn BlockFile.save_new_file(self) {

@@ -19,9 +19,16 @@ fn marks() -> List<u8> {
 
 // Leaves a change in the journal, by giving the disk no room for the file to grow.
 fn fill_journal_only(count: Int, mark: u8) {
-  Fs.free_bytes = (count + 2) * block_size
+  Fs.free_bytes = (count + 3) * block_size
   expect fill(:change, count, mark) is :only_in_journal(_)
   Fs.free_bytes = 1 << 30
+}
+
+// The same, by failing the sync after those of the journal and its folder.
+fn fill_unsynced(count: Int, mark: u8) {
+  Disk.syncs_before_failure = 2
+  expect fill(:change, count, mark) is :only_in_journal(_)
+  Disk.syncs_before_failure = none
 }
 
 test "only what's committed is kept" {
@@ -68,10 +75,10 @@ test "a changed, misplaced or missing block is reported" {
   at = each(0, 1023, 1024, 1030, 3071)
   Fs.files["r/pages"][at] ^= 1
   expect marks() fails Error.damaged(_)
-  Fs.files["r/pages"] = whole[..2048] + whole[1024..2048]
+  Fs.files["r/pages"] = whole[..2048] + whole[1024..2048] + whole[3072..]
   expect marks() fails Error.damaged("the checksum of block 2 is wrong")
-  Fs.files["r/pages"] = copy whole[..3000]
-  expect marks() fails Error.damaged("the file ends before block 2")
+  Fs.files["r/pages"] = copy whole[..each(1024, 3000, 4095)]
+  expect marks() fails Error.damaged("the file ends before block 3")  // The ledger is read first.
 }
 
 test "a journal that's damaged, or is beside an older copy of the pages, is reported" {
@@ -100,7 +107,7 @@ test "changes can pile up in the journal, however many of them reached the file'
   _ = fill(:create, 1, 6)
   var versions: List<List<u8>> = [Fs.files["r/pages"]]
   for count in [6, 12, 24] {
-    fill_journal_only(count, u8(count))
+    fill_unsynced(count, u8(count))
     versions.push(Fs.files["r/pages"])
   }
 
@@ -120,11 +127,36 @@ test "a journal that has lost its pages is reported" {
 
 test "blocks that were added before a failed sync survive a power cut after the next commit" {
   _ = fill(:create, 1, 6)
-  Disk.syncs_before_failure = 2  // The journal and its folder.
-  expect fill(:change, 12, 7) is :only_in_journal(_)
-  Disk.syncs_before_failure = none
+  fill_unsynced(12, 7)
   expect fill(:change, 1, 7) is :in_place
   io.sync("r")  // The journal is gone for good.
   Disk.restart(each(0..10))
   expect marks() == List.filled(12, u8(7))
+}
+
+test "an older version of a block is reported, whichever block of the ledger lists it" {
+  _ = fill(:create, 600, 6)
+  older = copy Fs.files["r/pages"]
+  _ = fill(:change, 600, 7)
+  _ = fill(:change, 1, 8)  // The ledger has to carry the other blocks over.
+
+  number = each(0, 1, 254, 255, 509, 510, 600, 601, 603)
+  for at in number * block_size..(number + 1) * block_size { Fs.files["r/pages"][at] = older[at] }
+  fault = if 1 <= number <= 600 {
+    "block {number} is from another version of the register"
+  } else {
+    "the header doesn't match the ledger"
+  }
+
+  expect marks() fails Error.damaged(fault)
+}
+
+test "an older version of a block is reported while there's a journal too" {
+  _ = fill(:create, 2, 6)
+  older = copy Fs.files["r/pages"]
+  _ = fill(:change, 2, 7)
+  fill_unsynced(1, 8)
+  expect marks() == [8, 7]
+  for at in 2 * block_size..3 * block_size { Fs.files["r/pages"][at] = older[at] }
+  expect marks() fails Error.damaged("block 2 is from another version of the register")
 }

@@ -81,13 +81,13 @@ fn run(command: Command) -> Outcome {
     :remove(folder, batch) => remove(folder.path(), read_batch(batch))
     :find(folder, name, options) => find(folder.path(), parse_name(name, "the name"), options.count)
     :list(folder) => list(folder.path())
-    :tree(folder) => Outcome { lines: outline.lines(pager.open_to_read(folder.path())) }
+    :tree(folder) => Outcome { lines: outline.lines(vetted(pager.open_to_read(folder.path()))) }
     :check(folder) => check(folder.path())
   }
 }
 
 fn add(folder: Path, batch: [Name]) -> Outcome {
-  var register = pager.open_to_change(folder), lines = List<Text>()
+  var register = vetted(pager.open_to_change(folder)), lines = List<Text>()
   for at, earlier in tree.add(edit register, batch) {
     lines.push(match earlier {
       some(spelling) => "already on file: {spelling}"
@@ -100,7 +100,7 @@ fn add(folder: Path, batch: [Name]) -> Outcome {
 }
 
 fn remove(folder: Path, batch: [Name]) -> Outcome {
-  var register = pager.open_to_change(folder), outcome = Outcome { lines: [] }
+  var register = vetted(pager.open_to_change(folder)), outcome = Outcome { lines: [] }
   for at, removed in tree.remove(edit register, batch) {
     if removed is some(spelling) {
       outcome.lines.push("removed: {spelling}")
@@ -115,7 +115,7 @@ fn remove(folder: Path, batch: [Name]) -> Outcome {
 }
 
 fn find(folder: Path, name: Name, count: shortlist.Count) -> Outcome {
-  register = pager.open_to_read(folder)
+  register = vetted(pager.open_to_read(folder))
   answer = search.closest(register, name.letters, count)
   var lines = answer.matches.map(found => "{found.edits}\t{found.name.spelling}")
   comparisons = counted(answer.comparisons, "comparison")
@@ -125,13 +125,19 @@ fn find(folder: Path, name: Name, count: shortlist.Count) -> Outcome {
 }
 
 fn list(folder: Path) -> Outcome {
-  Outcome { lines: tree.all_names(pager.open_to_read(folder)).map(name => name.spelling) }
+  Outcome { lines: tree.all_names(vetted(pager.open_to_read(folder))).map(name => name.spelling) }
 }
 
 fn check(folder: Path) -> Outcome {
-  census = audit.check(pager.open_to_read(folder))
+  census = audit.check(vetted(pager.open_to_read(folder)))
   size = "{counted(census.names, "name")} in {counted(census.pages, "page")}"
   Outcome { lines: ["sound: {size}, {counted(census.levels, "level")}"] }
+}
+
+// A register that has no ledger yet can only be checked as a whole.
+fn vetted(take register: Pager) -> Pager {
+  if not register.has_ledger() { _ = audit.check(register) }
+  register
 }
 
 fn counted(count: Int, noun: Str) -> Text { count.with_noun(noun, "{noun}s") }

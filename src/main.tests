@@ -14,6 +14,10 @@ fn with_register(scene: fn()) {
   })
 }
 
+fn read_pages() -> List<u8> {
+  scenarios.read_file_bytes("r/pages") else panic("the register was just made")
+}
+
 fn refusal(exit_code: u8, message: Str) -> CommandResult {
   CommandResult { exit_code, stderr: "spellings: {message}\n" }
 }
@@ -52,9 +56,9 @@ test "a removed representative still heads its page, but isn't on file" with sce
 }
 
 test "damage to any block is reported by each command that needs it" with scenarios {
-  block = each(0, 2, 3, 4, 5)  // All but the list of free blocks, which a reader doesn't need.
+  block = each(0, 2, 3, 4, 5, 6)  // All but the list of free blocks, which a reader doesn't need.
   with_register(() => {
-    var pages = scenarios.read_file_bytes("r/pages") else panic("the register was just made")
+    var pages = read_pages()
     pages[block * 1024 + 20] ^= 1
     scenarios.write_file("r/pages", pages)
     message = "the register is damaged: the checksum of block {block} is wrong"
@@ -69,7 +73,7 @@ test "damage to any block is reported by each command that needs it" with scenar
 test "pages that are cut short, even to nothing, are reported and left alone" with scenarios {
   size = each(0, 1, 1023)
   with_register(() => {
-    pages = scenarios.read_file_bytes("r/pages") else panic("the register was just made")
+    pages = read_pages()
     scenarios.write_file("r/pages", pages[..size])
     for arguments in ["find r x", "list r", "tree r", "check r", "add r x", "remove r x"] {
       expect run_command(arguments)
@@ -138,6 +142,73 @@ test "each change that's tried under faults reshapes the tree as it's meant to" 
 test "a kill, a power cut or a failing disk leaves all of a change or none" with scenarios {
   change = each(Change.all)
   with_full_register(() => check_all_or_nothing(change.arguments, reads: reads))
+}
+
+// The pages with a run of blocks as they were in `other`, for each run that makes a third version.
+fn mixtures(pages: [u8], other: [u8]) -> Set<List<u8>> {
+  var found = Set<List<u8>>()
+  for end in 1024..=min(pages.size, other.size) by 1024 {
+    for start in 0..end by 1024 {
+      mixed = pages[..start] + other[start..end] + pages[end..]
+      if mixed != pages and not mixed.starts_with(other) { found.add(mixed) }
+    }
+  }
+
+  found
+}
+
+fn is_damage(outcome: CommandResult) -> Bool {
+  outcome.exit_code == 3
+    and outcome.stdout == ""
+    and outcome.stderr.starts_with("spellings: the register is damaged: ")
+}
+
+test "blocks from before a change never give a wrong answer, and check finds them" with scenarios {
+  change = each(Change.all)
+  question = each("list r", "tree r", "find r Rampoor -n 1", "find r Kotla")
+  with_full_register(() => {
+    older = read_pages()
+    expect run_command(change.arguments).exit_code == 0
+    right = run_command(question)
+    for mixed in mixtures(read_pages(), older) {
+      scenarios.write_file("r/pages", mixed)
+      expect is_damage(run_command("check r"))
+      answer = run_command(question)
+      expect answer == right or is_damage(answer)
+    }
+  })
+}
+
+// The build before ledgers made these, from the villages and then Rampoor.
+const six_names: [u8] = embed "golden/six-names.pages"
+const seven_names: [u8] = embed "golden/seven-names.pages"
+
+test "a register with no ledger is read, and gets one at its next change" with scenarios {
+  scenarios.run(main, autostart: false, () => {
+    scenarios.write_file("r/pages", six_names)
+    listed = CommandResult { stdout: "Deogadh\nDeogarh\nDevgarh\nRaampur\nRampur\nRampura\n" }
+    expect run_command("list r") == listed
+    expect run_command("add r Rampur") == CommandResult { stdout: "already on file: Rampur\n" }
+    expect run_command("list r") == listed
+
+    // Its old header can't turn the ledger off.
+    scenarios.write_file("r/pages", six_names[..1024] + read_pages()[1024..])
+    expect run_command("list r")
+      == refusal(3, "the register is damaged: the header doesn't match the ledger")
+  })
+}
+
+test "a register with no ledger is audited before it's used" with scenarios {
+  scenarios.run(main, autostart: false, () => {
+    // This has the new count of names, over the old pages.
+    mixed = seven_names[..3072] + six_names[3072..]
+    scenarios.write_file("r/pages", mixed)
+    for arguments in ["find r x", "list r", "tree r", "check r", "add r x", "remove r x"] {
+      expect is_damage(run_command(arguments))
+    }
+
+    expect read_pages() == mixed
+  })
 }
 
 test "an interrupted init leaves an empty register or none" with scenarios {

@@ -68,6 +68,8 @@ pub fn Pager.check_space(self, pages: [Address]) {
   @records.check([summary_id] + pages.map(address => address.id))
 }
 
+pub fn Pager.has_ledger(self) -> Bool { @records.has_ledger() }
+
 pub fn Pager.commit(take self) -> blocks.Committed {
   var store = take @records
   if not @changed.is_empty() { store.write(summary_id, bytes.encode(@summary)) }

@@ -27,6 +27,8 @@ pub fn open(folder: Path, access: blocks.Access) -> Records {
   records
 }
 
+pub fn Records.has_ledger(self) -> Bool { @blocks.has_ledger() }
+
 pub fn Records.commit(take self) -> blocks.Committed { (take @blocks).commit() }
 
 pub fn Records.read(self, id: Id) -> List<u8> {
