@@ -136,6 +136,9 @@ fn BlockFile.read_ledger(self) -> List<u32> {
 
 // Enters the changed blocks, and any that it lacks. Returns the number of the block after it.
 fn BlockFile.write_ledger(edit self) -> Number {
+  claim @count() == old @count()
+  claim every number in 0..old @count() { @changed.get(number) == (old @changed).get(number) }
+
   var saved = List.filled(checksum_size, u8(0))
   for number in 1..@count() {
     is_listed = number < @ledger.size and not @changed.has(number)
@@ -146,6 +149,9 @@ fn BlockFile.write_ledger(edit self) -> Number {
   saved.grow_to(saved.size.round_up(content_size), 0)
   var end = @count()
   for piece in saved.chunks(content_size) {
+    invariant end >= @count()
+    invariant every number in 0..@count() { @changed.get(number) == (old @changed).get(number) }
+
     @changed[end] = piece
     end += 1
   }
@@ -183,6 +189,12 @@ pub fn BlockFile.read(self, number: Number) -> List<u8> {
 pub fn BlockFile.write(edit self, number: Number, take content: List<u8>) {
   require number < @count(), content.size <= content_size
 
+  claim @count() == old @count()
+  claim @changed.get(number) is some(written) and content.is_prefix_of(written)
+  claim every other: Number {
+    other == number or @changed.get(other) == (old @changed).get(other)
+  }
+
   content.grow_to(content_size, 0)
   @changed[number] = content
 }
@@ -205,6 +217,14 @@ pub fn BlockFile.commit(take self) -> Committed {
   claim before io.remove { io.File.sync returned _ }
   claim before io.File.write_at { io.File.sync never called }
 
+  // The journal has every block that was changed, as it was last written.
+  claim never uses files except [files.read, apply, BlockFile.save_new_file]
+  claim before apply(_, _, _, journal) {
+    every number in 1..@count() { journal.blocks.get(number) == @changed.get(number) }
+  }
+
+  claim if succeeds and not @changed.is_empty() { apply returned _ or io.save_new returned _ }
+
   if @changed.is_empty() and @has_ledger() { return :in_place }
   end = @write_ledger()
   @write(header_block, bytes.encode(@header))
@@ -213,6 +233,7 @@ pub fn BlockFile.commit(take self) -> Committed {
     return :in_place
   }
 
+  prove every number in 1..@count() { @changed.get(number) == (old @changed).get(number) }
   blocks = replace(edit @changed, Map())
   apply(@folder, file, end, Journal { commits: @header.commits, unfinished: @unfinished, blocks })
 }
@@ -223,7 +244,37 @@ fn BlockFile.save_new_file(self) {
   io.save_new("{@folder}/{pages_file}", whole)
 }
 
+spec fn is_copy_of(number: Int, content: [u8], offset: Int, sealed: [u8]) -> Bool {
+  offset == number * block_size
+    and sealed.size >= checksum_size
+    and sealed[checksum_size..] == content
+}
+
+spec fn was_written(number: Int, content: [u8]) -> Bool {
+  any io.File.write_at(_, offset, sealed) returned _ { is_copy_of(number, content, offset, sealed) }
+}
+
 fn apply(folder: Path, file: io.File, count: Number, journal: Journal) -> Committed {
+  // What's saved is this journal, and what's written is its blocks, each in its own place.
+  claim before io.save(_, saved, is_durable) {
+    is_durable and saved.size >= checksum_size and bytes.spells(saved[checksum_size..], journal)
+  }
+
+  claim before io.File.write_at(_, offset, sealed) {
+    any number, content in journal.blocks { is_copy_of(number, content, offset, sealed) }
+  }
+
+  // Nothing is cut off that the journal can't put back, and it stays until all of it is written.
+  claim before io.File.resize(_, size) {
+    every number in size / block_size..count { journal.blocks.has(number) }
+  }
+
+  claim before io.remove {
+    every number, content in journal.blocks { was_written(number, content) }
+  }
+
+  claim if succeeds { io.save returned _ }
+
   journal_path: Path = "{folder}/{journal_file}"
   io.save(journal_path, seal(header_block, bytes.encode(journal)))
 
@@ -261,6 +312,8 @@ fn checksum(number: Number, content: [u8]) -> u32 {
 }
 
 fn seal(number: Number, content: [u8]) -> List<u8> {
+  claim unseal(number, result) == content
+
   concat([checksum(number, content).le_bytes(), content])
 }
 
