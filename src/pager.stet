@@ -1,6 +1,8 @@
 // Reads pages from the file as they're needed, and holds the changed ones until a commit.
 import bytes { Bytes }
 import ./blocks { Error }
+import ./model { Pages }
+import ./names { Name }
 import ./page { Address, Page }
 import ./records { Records }
 
@@ -12,7 +14,24 @@ Summary is Bytes { is_saved = true }
 
 const summary_id = records.first_id
 
-pub type Pager { pub summary: Summary, records: Records, changed: Map<Address, Frozen<Page>> }
+// `pages` can't affect a run, so a claim about a Pager holds for any pages that fit its file.
+pub type Pager {
+  pub summary: Summary,
+  records: Records,
+  changed: Map<Address, Frozen<Page>>,
+  pub readonly pages: ProofOnly<Pages> = proof_only(Pages()),
+}
+  claim every address, contents in @changed { @pages.at(address) == :holds(contents.value) }
+
+// What the claims about the tree assume of the file, which is only tested: a page reads back as it
+// was put, and a new page's address isn't in use.
+pub spec fn file_is_faithful() -> Bool {
+  (every Pager.read(pager, address) returned found {
+    if pager.pages.at(address) is :holds(contents) { found.value == contents }
+  }) and every Pager.allocate(pager, _) returned address { pager.pages.at(address) is :free }
+}
+
+pub spec fn Pager.on_file(self) -> [Name] { @pages.names_at(@summary.root) }
 
 // Starts an empty register, which exists once it's committed.
 pub fn create(folder: Path, capacity: Capacity) -> Pager {
@@ -48,10 +67,13 @@ pub fn Pager.read(self, address: Address) -> Frozen<Page> {
 
 // Returns a page to change, without copying it. It has to be `put` back or removed.
 pub fn Pager.take_out(edit self, address: Address) -> Page {
-  (@changed.swap_remove(address) else @read(address)).into_owned()
+  found = @changed.swap_remove(address) else @read(address)
+  @pages = proof_only(@pages.with_slot(address, :taken_out))
+  found.into_owned()
 }
 
 pub fn Pager.put(edit self, address: Address, take contents: Page) {
+  @pages = proof_only(@pages.with_slot(address, :holds(contents)))
   @changed[address] = Frozen.of(contents)
 }
 
@@ -60,6 +82,7 @@ pub fn Pager.allocate(edit self, level: u8) -> Address { Address { id: @records.
 
 pub fn Pager.remove(edit self, address: Address) {
   _ = @changed.swap_remove(address)
+  @pages = proof_only(@pages.with_slot(address, :free))
   @records.remove(address.id)
 }
 

@@ -5,10 +5,10 @@
 part proofs/search
 
 import ./distance { edits }
-import ./model { Model, is_sound, names_at, names_under }
+import ./model { Pages }
 import ./names { Name }
 import ./page { Address, Entry, Page }
-import ./pager { Pager }
+import ./pager { Pager, file_is_faithful }
 import ./shortlist { Count, Match, Shortlist }
 
 // A comparison is one count of the edits between the query and a name or a representative.
@@ -26,23 +26,10 @@ pub spec fn are_closest(matches: [Match], on_file: [Name], query: [Char], count:
     }
 }
 
-// Every page that has been read is the model's.
-spec fn has_read_from(tree: Model) -> Bool {
-  every Pager.read(_, address) returned found {
-    tree.nodes.get(address) is some(node) and node.page == found.value
-  }
-}
-
-// Callers leave out `tree`. It can't affect a run, so the claim holds for any tree that fits the
-// file.
-pub fn closest(
-  register: Pager,
-  query: [Char],
-  count: Count,
-  tree: ProofOnly<Model> = model.unknown(),
-) -> Answer {
-  claim if succeeds and is_sound(tree, register.summary.root) and has_read_from(tree) {
-    are_closest(result.matches, names_at(tree, register.summary.root), query, count)
+pub fn closest(register: Pager, query: [Char], count: Count) -> Answer {
+  spec is_sound = register.pages.is_sound_at(register.summary.root, page.root_representative)
+  claim if succeeds and is_sound and file_is_faithful() {
+    are_closest(result.matches, register.on_file(), query, count)
   }
 
   // It reports the work that it really did.
@@ -50,16 +37,26 @@ pub fn closest(
   claim if succeeds { result.pages_read == Pager.read.calls.size }
 
   root = register.summary.root
-  var search = Search { query: copy query, best: Shortlist(count), tree, root: proof_only(root) }
-  search.queue.push(Visit { address: root, to_page: query.size, floor: 0 }, is_more_promising)
+  var search = Search {
+    query: copy query,
+    best: Shortlist(count),
+    tree: register.pages,
+    root: proof_only(root),
+  }
+
+  representative: ProofOnly<List<Char>> = proof_only(page.root_representative)
+  search.queue.push(
+    Visit { address: root, representative, to_page: query.size, floor: 0 },
+    is_more_promising,
+  )
   var pages_read: Size = 0
   loop {
     invariant search.query == query and search.best.room == count
     invariant search.comparisons == distance.between.calls.size
     invariant pages_read == Pager.read.calls.size
-    invariant identical(search.tree, tree) and search.root == root
-    invariant if is_sound(tree, root) and has_read_from(tree) {
-      search.is_truthful() and every name in names_at(tree, root) { search.tracks(name) }
+    invariant identical(search.tree, register.pages) and search.root == root
+    invariant if is_sound and file_is_faithful() {
+      search.is_truthful() and every name in register.on_file() { search.tracks(name) }
     }
 
     visit = search.queue.pop(is_more_promising) else break
@@ -73,7 +70,7 @@ pub fn closest(
 
 // A page to read. The query is `to_page` edits from its representative, and at least `floor` from
 // every name beneath it.
-data Visit { address: Address, to_page: Size, floor: Int }
+data Visit { address: Address, representative: ProofOnly<List<Char>>, to_page: Size, floor: Int }
 
 fn is_more_promising(a: Visit, b: Visit) -> Bool { (a.floor, a.to_page) < (b.floor, b.to_page) }
 
@@ -82,21 +79,21 @@ type Search {
   best: Shortlist,
   queue: Heap<Visit> = Heap(),
   comparisons: Size = 0,
-  tree: ProofOnly<Model>,
+  tree: ProofOnly<Pages>,
   root: ProofOnly<Address>,
 }
 
 fn Search.scan(edit self, visit: Visit, contents: Page) {
   claim @follows(old self)
   claim if (old self).is_truthful() and (old self).is_page_of(visit, contents) {
-    @is_truthful() and every name in names_at(@tree, visit.address) { @tracks(name) }
+    @is_truthful() and every name in @tree.names_at(visit.address) { @tracks(name) }
   }
 
   for at, entry in contents.entries {
     invariant @follows(old self)
     invariant if (old self).is_truthful() and (old self).is_page_of(visit, contents) {
       @is_truthful() and every done in contents.entries[..at] {
-        every name in names_under(@tree, done) { @tracks(name) }
+        every name in @tree.names_under(done) { @tracks(name) }
       }
     }
 
@@ -107,7 +104,7 @@ fn Search.scan(edit self, visit: Visit, contents: Page) {
 fn Search.consider(edit self, visit: Visit, entry: Entry) {
   claim @follows(old self)
   claim if (old self).is_truthful() and (old self).is_entry_of(visit, entry) {
-    @is_truthful() and every name in names_under(@tree, entry) { @tracks(name) }
+    @is_truthful() and every name in @tree.names_under(entry) { @tracks(name) }
   }
 
   proof floors_hold(self, visit, entry)
@@ -117,7 +114,13 @@ fn Search.consider(edit self, visit: Visit, entry: Entry) {
   if entry.branch is some(branch) {
     if @best.rules_out_all(floor) { return }
     to_page = @compare(visit, entry)
-    next = Visit { address: branch.address, to_page, floor: max(floor, to_page - branch.radius) }
+    next = Visit {
+      address: branch.address,
+      representative: proof_only(entry.name.letters),
+      to_page,
+      floor: max(floor, to_page - branch.radius),
+    }
+
     @queue.push(next, is_more_promising)
   } else if not @best.rules_out(floor, entry.name.letters) {
     @best.offer(entry.name, @compare(visit, entry))

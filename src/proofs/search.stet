@@ -4,7 +4,7 @@ part of search
 // The name is on the shortlist, has been beaten, or is beneath a page that's still to be read.
 spec fn Search.tracks(self, name: Name) -> Bool {
   shortlist.accounts_for(@best.matches, @best.room, edits(@query, name.letters), name.letters)
-    or any visit in @queue.items() { names_at(@tree, visit.address).has(name) }
+    or any visit in @queue.items() { @tree.names_at(visit.address).has(name) }
 }
 
 // It's the same search, and it hasn't lost track of any name.
@@ -13,16 +13,16 @@ spec fn Search.follows(self, earlier: Search) -> Bool {
     and @best.room == earlier.best.room
     and identical(@tree, earlier.tree)
     and @root == earlier.root
-    and every name in names_at(@tree, @root) {
+    and every name in @tree.names_at(@root) {
       if earlier.tracks(name) { @tracks(name) }
     }
 }
 
-spec fn is_true_visit(tree: Model, root: Address, query: [Char], visit: Visit) -> Bool {
-  tree.nodes.get(visit.address) is some(node)
-    and visit.to_page == edits(query, node.representative)
-    and every name in node.names {
-      names_at(tree, root).has(name) and visit.floor <= edits(query, name.letters)
+spec fn is_true_visit(tree: Pages, root: Address, query: [Char], visit: Visit) -> Bool {
+  tree.is_sound_at(visit.address, visit.representative)
+    and visit.to_page == edits(query, visit.representative)
+    and every name in tree.names_at(visit.address) {
+      tree.names_at(root).has(name) and visit.floor <= edits(query, name.letters)
     }
 }
 
@@ -30,22 +30,19 @@ spec fn is_true_visit(tree: Model, root: Address, query: [Char], visit: Visit) -
 spec fn Search.is_truthful(self) -> Bool {
   (every visit in @queue.items() { is_true_visit(@tree, @root, @query, visit) })
     and every found in @best.matches {
-      names_at(@tree, @root).has(found.name) and found.edits == edits(@query, found.name.letters)
+      @tree.names_at(@root).has(found.name) and found.edits == edits(@query, found.name.letters)
     }
 }
 
 spec fn Search.is_page_of(self, visit: Visit, contents: Page) -> Bool {
-  is_true_visit(@tree, @root, @query, visit)
-    and @tree.nodes.get(visit.address) is some(node)
-    and node.page == contents
-    and model.is_sound_node(@tree, node)
+  is_true_visit(@tree, @root, @query, visit) and contents.entries == @tree.entries(visit.address)
 }
 
 spec fn Search.is_entry_of(self, visit: Visit, entry: Entry) -> Bool {
   is_true_visit(@tree, @root, @query, visit)
-    and @tree.nodes.get(visit.address) is some(node)
-    and model.is_sound_entry(@tree, node.representative, entry)
-    and every name in names_under(@tree, entry) { node.names.has(name) }
+    and entry.offset == edits(visit.representative, entry.name.letters)
+    and @tree.is_sound_under(entry)
+    and every name in @tree.names_under(entry) { @tree.names_at(visit.address).has(name) }
 }
 
 // The triangle inequality, for each of the three sides.
@@ -66,17 +63,15 @@ proof fn floors_hold(search: Search, visit: Visit, entry: Entry) {
   claim if search.is_entry_of(visit, entry) {
     (visit.to_page - entry.offset).abs() <= edits(search.query, entry.name.letters)
       and edits(search.query, entry.name.letters) <= visit.to_page + entry.offset
-      and every name in names_under(search.tree, entry) {
+      and every name in search.tree.names_under(entry) {
         edits(search.query, name.letters)
           >= edits(search.query, entry.name.letters) - entry.radius()
       }
   }
 
-  if search.tree.nodes.get(visit.address) is some(node) {
-    form_a_triangle(search.query, node.representative, entry.name.letters)
-  }
+  form_a_triangle(search.query, visit.representative, entry.name.letters)
 
-  prove every name in names_under(search.tree, entry) {
+  prove every name in search.tree.names_under(entry) {
     edits(search.query, entry.name.letters) - edits(search.query, name.letters)
       <= edits(entry.name.letters, name.letters)
   } by {
