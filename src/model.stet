@@ -93,8 +93,10 @@ pub spec fn Pages.is_sound_under(self, entry: Entry) -> Bool {
     and is_radius(branch.radius, entry.name.letters, @names_at(branch.address))
 }
 
+pub spec fn Pages.is_sound_beneath(self, address: Address) -> Bool {
+  @has_page(address) and every entry in @entries(address) { @is_sound_under(entry) }
+}
+
 pub spec fn Pages.is_sound_at(self, address: Address, representative: [Char]) -> Bool {
-  @has_page(address)
-    and are_measured_from(representative, @entries(address))
-    and every entry in @entries(address) { @is_sound_under(entry) }
+  @is_sound_beneath(address) and are_measured_from(representative, @entries(address))
 }

@@ -1,8 +1,11 @@
 // Adds and removes names, and keeps every offset and radius exact as it does.
+part proofs/tree
+
 import ./distance
+import ./model { Pages, is_radius }
 import ./names { Name }
 import ./page { Address, Branch, Entry, Page }
-import ./pager { Pager }
+import ./pager { Pager, file_is_faithful }
 import ./split
 
 // Returns, for each name in turn, the spelling that was already on file, or none if it was added.
@@ -30,6 +33,15 @@ pub fn remove(edit register: Pager, batch: [Name]) -> List<Text?> {
 
 // Every name on file, in order of its letters.
 pub fn all_names(register: Pager) -> List<Name> {
+  spec is_sound = register.pages.is_sound_at(register.summary.root, page.root_representative)
+  claim if succeeds and is_sound and file_is_faithful() {
+    is_permutation(result, register.on_file())
+  }
+
+  claim if succeeds {
+    every at in 1..result.size { result[at - 1].letters[..] <= result[at].letters[..] }
+  }
+
   var found = List<Name>()
   collect(register, register.summary.root, edit found)
   found.sort_by(name => name.letters[..])
@@ -37,7 +49,17 @@ pub fn all_names(register: Pager) -> List<Name> {
 }
 
 fn collect(register: Pager, address: Address, edit found: List<Name>) {
-  for entry in register.read(address).value.entries {
+  spec pages = register.pages
+  claim if succeeds and pages.is_sound_beneath(address) and file_is_faithful() {
+    found == old found + pages.names_at(address)
+  }
+
+  entries = register.read(address).value.entries
+  for at, entry in entries {
+    invariant if pages.is_sound_beneath(address) and file_is_faithful() {
+      entries == pages.entries(address) and found == old found + pages.names_in(entries[..at])
+    }
+
     match entry.branch {
       some(branch) => collect(register, branch.address, edit found)
       none => found.push(entry.name)
@@ -198,6 +220,11 @@ fn lower_root(edit register: Pager) {
 // The greatest number of edits from a page's representative to a name beneath it. Adding up the
 // offsets and radii would give a limit on that, but a looser one at each level.
 fn measure_radius(register: Pager, address: Address, representative: [Char]) -> Size {
+  spec beneath = register.pages.names_at(address)
+  claim if succeeds and register.pages.is_sound_at(address, representative) and file_is_faithful() {
+    beneath.is_empty() or is_radius(result, representative, beneath)
+  }
+
   var greatest: Size = 0
   reach_farthest(register, address, representative, 0, edit greatest)
   greatest
@@ -211,7 +238,19 @@ fn reach_farthest(
   to_page: Size,
   edit greatest: Size,
 ) {
-  for entry in register.read(address).value.entries {
+  spec pages = register.pages
+  claim if succeeds and is_within(pages, address, center, to_page) and file_is_faithful() {
+    is_raised_to_farthest(old greatest, greatest, center, pages.names_at(address))
+  }
+
+  entries = register.read(address).value.entries
+  for at, entry in entries {
+    invariant if is_within(pages, address, center, to_page) and file_is_faithful() {
+      entries == pages.entries(address)
+        and is_raised_to_farthest(old greatest, greatest, center, pages.names_in(entries[..at]))
+    }
+
+    proof ceilings_hold(pages, entry, center)
     if to_page + entry.offset + entry.radius() <= greatest { continue }
     edits = distance.between(center, entry.name.letters)
     if edits + entry.radius() <= greatest { continue }
