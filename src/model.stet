@@ -72,6 +72,35 @@ spec fn Pages.names_down(self, entry: Entry, levels: Int) -> [Name] {
   }
 }
 
+// The addresses of the pages beneath an entry or some entries, or of a page and those beneath it.
+pub spec fn Pages.addresses_under(self, entry: Entry) -> [Address] {
+  opaque
+  @addresses_down(entry, level_of(entry))
+}
+
+pub spec fn Pages.addresses_in(self, entries: [Entry]) -> [Address] {
+  entries.flat_map(entry => @addresses_under(entry))
+}
+
+pub spec fn Pages.addresses_at(self, address: Address) -> [Address] {
+  [address] + @addresses_in(@entries(address))
+}
+
+spec fn Pages.addresses_down(self, entry: Entry, levels: Int) -> [Address] {
+  decreases levels
+
+  if entry.branch is some(branch) and levels > 0 {
+    [branch.address]
+      + @entries(branch.address).flat_map(lower => @addresses_down(lower, levels - 1))
+  } else {
+    []
+  }
+}
+
+pub spec fn has_no_repeats(addresses: [Address]) -> Bool {
+  every address: Address { addresses.count_of(address) <= 1 }
+}
+
 // The radius is the greatest number of edits from the center to one of the names.
 pub spec fn is_radius(radius: Int, center: [Char], beneath: [Name]) -> Bool {
   (every name in beneath { edits(center, name.letters) <= radius })
@@ -99,4 +128,34 @@ pub spec fn Pages.is_sound_beneath(self, address: Address) -> Bool {
 
 pub spec fn Pages.is_sound_at(self, address: Address, representative: [Char]) -> Bool {
   @is_sound_beneath(address) and are_measured_from(representative, @entries(address))
+}
+
+// The entries could make a page at this level: each is sound, and they share no page.
+pub spec fn Pages.is_forest(self, entries: [Entry], level: Int) -> Bool {
+  are_at_level(entries, level)
+    and (every entry in entries { @is_sound_under(entry) })
+    and has_no_repeats(@addresses_in(entries))
+}
+
+pub spec fn Pages.is_tree(self, address: Address, representative: [Char]) -> Bool {
+  @is_sound_at(address, representative) and has_no_repeats(@addresses_at(address))
+}
+
+// From these pages to the `later` ones, a change kept to the addresses that it `had` and to free
+// ones. It now `has` these.
+pub spec fn Pages.keeps_to(self, had: [Address], later: Pages, has: [Address]) -> Bool {
+  every address: Address {
+    if @at(address) is not :free and not had.has(address) {
+      later.at(address) == @at(address) and not has.has(address)
+    }
+  }
+}
+
+// The entries are still sound in the `later` pages, and have the same beneath them.
+pub spec fn Pages.leaves_alone(self, entries: [Entry], later: Pages) -> Bool {
+  (every entry in entries {
+    later.is_sound_under(entry) and later.names_under(entry) == @names_under(entry)
+  })
+    and later.names_in(entries) == @names_in(entries)
+    and later.addresses_in(entries) == @addresses_in(entries)
 }

@@ -78,7 +78,12 @@ pub fn Pager.put(edit self, address: Address, take contents: Page) {
 }
 
 // Returns the address for a new page, which has to be `put` there.
-pub fn Pager.allocate(edit self, level: u8) -> Address { Address { id: @records.add(), level } }
+pub fn Pager.allocate(edit self, level: u8) -> Address {
+  claim @summary == old @summary and identical(@pages, old @pages)
+  claim if succeeds { result.level == level }
+
+  Address { id: @records.add(), level }
+}
 
 pub fn Pager.remove(edit self, address: Address) {
   _ = @changed.swap_remove(address)

@@ -95,7 +95,7 @@ fn insert(edit register: Pager, name: Name) {
   register.summary.name_count += 1
   halves = insert_beneath(edit register, root, page.root_representative, name) else return
   new_root = register.allocate(root.level + 1)
-  register.put(new_root, Page.around(page.root_representative, halves))
+  put_around(edit register, new_root, page.root_representative, halves)
   register.summary.root = new_root
 }
 
@@ -138,16 +138,68 @@ fn nearest_entry(entries: [Entry], name: Name) -> (Size, Size) {
 
 // The caller measures the offsets of the two entries, since it knows which page they go in.
 fn split_page(edit register: Pager, address: Address, take entries: List<Entry>) -> List<Entry> {
+  spec was = old register.pages
+  spec can_split = was.is_forest(old entries, address.level) and was.at(address) is :taken_out
+  claim register.summary == old register.summary
+  claim if succeeds and can_split and file_is_faithful() {
+    is_split(was, address, old entries, register.pages, result)
+  }
+
   (first, second) = split.in_two(entries)
   sibling = register.allocate(address.level)
-  [put_half(edit register, address, first), put_half(edit register, sibling, second)]
+  left = put_half(edit register, address, first)
+  spec placed_first = Placed { entries: first.entries, address, entry: left, pages: register.pages }
+  right = put_half(edit register, sibling, second)
+  spec placed_second = Placed {
+    entries: second.entries,
+    address: sibling,
+    entry: right,
+    pages: register.pages,
+  }
+
+  prove sibling.level == address.level
+  prove if file_is_faithful() { placed_first.follows(was) }
+  prove if file_is_faithful() { placed_second.follows(placed_first.pages) }
+  proof if can_split and file_is_faithful() {
+    splitting(was, old entries, placed_first, placed_second)
+  }
+
+  [left, right]
 }
 
 fn put_half(edit register: Pager, address: Address, half: split.Half) -> Entry {
+  spec was = old register.pages
+  claim register.summary == old register.summary and differ_only_at(was, register.pages, address)
+  claim if succeeds
+      and half.entries.size > 0
+      and was.is_forest(half.entries, address.level)
+      and file_is_faithful() {
+    are_put_under(was, half.entries, address, register.pages, result)
+  }
+
   center = half.representative.letters
-  register.put(address, Page.around(center, half.entries))
+  put_around(edit register, address, center, half.entries)
+  prove if half.entries.size > 0 and was.is_forest(half.entries, address.level) {
+    was.names_under(half.entries[0]).size > 0
+  }
+
   radius = measure_radius(register, address, center)
   Entry { name: half.representative, offset: 0, branch: Branch { address, radius } }
+}
+
+fn put_around(edit register: Pager, address: Address, representative: [Char], entries: [Entry]) {
+  spec was = old register.pages
+  claim register.summary == old register.summary and differ_only_at(was, register.pages, address)
+  claim if was.is_forest(entries, address.level) {
+    register.pages.is_tree(address, representative)
+      and register.pages.names_at(address) == was.names_in(entries)
+      and register.pages.addresses_at(address) == [address] + was.addresses_in(entries)
+  }
+
+  contents = Page.around(representative, entries)
+  proof model.remeasuring(was, entries, contents.entries, address.level)
+  proof model.putting(was, address, contents)
+  register.put(address, contents)
 }
 
 // Returns whether any name was removed. A representative outlives its name, because the distances
@@ -208,7 +260,7 @@ fn lower_root(edit register: Pager) {
       [Entry { branch: some(only), .. }] => {
         entries = register.take_out(only.address).entries
         register.summary.root = only.address
-        register.put(only.address, Page.around(page.root_representative, entries))
+        put_around(edit register, only.address, page.root_representative, entries)
       }
       else => return
     }

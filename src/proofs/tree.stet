@@ -41,3 +41,70 @@ proof fn ceilings_hold(pages: Pages, entry: Entry, center: [Char]) {
     }
   }
 }
+
+// The entries have been put in the page at this address, which `entry` now represents.
+spec fn are_put_under(
+  pages: Pages,
+  entries: [Entry],
+  address: Address,
+  later: Pages,
+  entry: Entry,
+) -> Bool {
+  later.is_sound_under(entry)
+    and model.level_of(entry) == address.level + 1
+    and later.names_under(entry) == pages.names_in(entries)
+    and later.addresses_under(entry) == [address] + pages.addresses_in(entries)
+}
+
+spec fn differ_only_at(pages: Pages, later: Pages, address: Address) -> Bool {
+  every other: Address { other == address or later.at(other) == pages.at(other) }
+}
+
+// The halves can stand in the page above for the one at this address, which had these entries.
+spec fn is_split(
+  pages: Pages,
+  address: Address,
+  entries: [Entry],
+  later: Pages,
+  halves: [Entry],
+) -> Bool {
+  later.is_forest(halves, address.level + 1)
+    and is_permutation(later.names_in(halves), pages.names_in(entries))
+    and pages.keeps_to([address] + pages.addresses_in(entries), later, later.addresses_in(halves))
+}
+
+// One half of a split: its entries went in the page at `address`, under `entry`, leaving `pages`.
+spec data Placed { entries: List<Entry>, address: Address, entry: Entry, pages: Pages }
+
+spec fn Placed.follows(self, earlier: Pages) -> Bool {
+  differ_only_at(earlier, @pages, @address)
+    and if earlier.is_forest(@entries, @address.level) {
+      are_put_under(earlier, @entries, @address, @pages, @entry)
+    }
+}
+
+proof fn splitting(pages: Pages, entries: [Entry], first: Placed, second: Placed) {
+  level = first.address.level
+
+  require pages.is_forest(entries, level), is_permutation(first.entries + second.entries, entries)
+  require pages.at(first.address) is not :free, pages.at(second.address) is :free
+  require second.address.level == level, first.follows(pages), second.follows(first.pages)
+
+  claim is_split(pages, first.address, entries, second.pages, [first.entry, second.entry])
+
+  model.dividing(pages, entries, first.entries, second.entries)
+  prove pages.is_forest(first.entries, level) and pages.is_forest(second.entries, level)
+  model.forest_is_lower(pages, first.entries, level)
+  model.forest_is_lower(pages, second.entries, level)
+  model.entries_are_untouched(pages, second.entries, level, first.pages)
+  prove first.pages.is_forest(second.entries, level)
+  model.entry_is_untouched(first.pages, first.entry, second.pages)
+  halves = [first.entry, second.entry]
+  prove second.pages.names_in(halves)
+    == pages.names_in(first.entries) + pages.names_in(second.entries)
+  prove second.pages.addresses_in(halves)
+    == [first.address]
+      + pages.addresses_in(first.entries)
+      + [second.address]
+      + pages.addresses_in(second.entries)
+}
