@@ -31,6 +31,7 @@ pub spec fn file_is_faithful() -> Bool {
   }) and every Pager.allocate(pager, _) returned address { pager.pages.at(address) is :free }
 }
 
+pub spec fn Pager.is_tree(self) -> Bool { @pages.is_tree(@summary.root, page.root_representative) }
 pub spec fn Pager.on_file(self) -> [Name] { @pages.names_at(@summary.root) }
 
 // Starts an empty register, which exists once it's committed.
@@ -67,6 +68,15 @@ pub fn Pager.read(self, address: Address) -> Frozen<Page> {
 
 // Returns a page to change, without copying it. It has to be `put` back or removed.
 pub fn Pager.take_out(edit self, address: Address) -> Page {
+  claim @summary == old @summary
+  claim if succeeds {
+    identical(@pages, (old @pages).with_slot(address, :taken_out))
+  }
+
+  claim if succeeds and file_is_faithful() and (old @pages).at(address) is :holds(contents) {
+    result == contents
+  }
+
   found = @changed.swap_remove(address) else @read(address)
   @pages = proof_only(@pages.with_slot(address, :taken_out))
   found.into_owned()

@@ -2,7 +2,7 @@
 part proofs/tree
 
 import ./distance
-import ./model { Pages, is_radius }
+import ./model { Pages, are_measured_from, is_radius }
 import ./names { Name }
 import ./page { Address, Branch, Entry, Page }
 import ./pager { Pager, file_is_faithful }
@@ -91,6 +91,14 @@ fn look_up(register: Pager, address: Address, wanted: Wanted, edit found: Spelli
 }
 
 fn insert(edit register: Pager, name: Name) {
+  claim if succeeds {
+    register.summary.name_count == old register.summary.name_count + 1
+  }
+
+  claim if succeeds and (old register).is_tree() and file_is_faithful() {
+    register.is_tree() and is_permutation(register.on_file(), (old register).on_file() + [name])
+  }
+
   root = register.summary.root
   register.summary.name_count += 1
   halves = insert_beneath(edit register, root, page.root_representative, name) else return
@@ -106,31 +114,94 @@ fn insert_beneath(
   representative: [Char],
   name: Name,
 ) -> List<Entry>? {
+  spec was = old register.pages
+  claim register.summary == old register.summary
+  claim if succeeds and was.is_tree(address, representative) and file_is_faithful() {
+    is_inserted_at(was, address, representative, name, register.pages, result)
+  }
+
   var contents = register.take_out(address)
-  if address.level == 0 {
-    offset = distance.between(representative, name.letters)
-    contents.entries.push(Entry { name: copy name, offset })
-  } else {
-    (at, edits) = nearest_entry(contents.entries, name)
-    edit entry = contents.entries[at]
-    edit branch = entry.branch else panic("the pager checks each page's level")
-    branch.radius = max(branch.radius, edits)
-    if insert_beneath(edit register, branch.address, entry.name.letters, name) is some(halves) {
-      contents.entries.remove(at)
-      contents.entries.append(Page.around(representative, halves).entries)
-    }
+  spec opened = register.pages
+  proof model.taking_out(was, address, representative)
+  insert_in(edit register, edit contents.entries, address.level, representative, name)
+  prove if was.is_tree(address, representative) and file_is_faithful() {
+    is_inserted_in(
+      opened,
+      was.entries(address),
+      address.level,
+      name,
+      register.pages,
+      contents.entries,
+    )
   }
 
   if contents.entries.size > register.summary.capacity {
+    prove if was.is_tree(address, representative) and file_is_faithful() {
+      register.pages.at(address) is :taken_out
+    }
+
     return split_page(edit register, address, contents.entries)
   }
 
+  proof model.putting(register.pages, address, contents)
   register.put(address, contents)
   none
 }
 
+// Adds the name to a page's entries, or beneath the nearest of them.
+fn insert_in(
+  edit register: Pager,
+  edit entries: List<Entry>,
+  level: u8,
+  representative: [Char],
+  name: Name,
+) {
+  spec was = old register.pages
+  claim register.summary == old register.summary
+  claim if succeeds and are_measured_from(representative, old entries) {
+    are_measured_from(representative, entries)
+  }
+
+  claim if succeeds and was.is_forest(old entries, level) and file_is_faithful() {
+    is_inserted_in(was, old entries, level, name, register.pages, entries)
+  }
+
+  if level == 0 {
+    entries.push(Entry { name: copy name, offset: distance.between(representative, name.letters) })
+    prove was.addresses_in(entries) == was.addresses_in(old entries)
+    prove was.names_in(entries) == was.names_in(old entries) + [name]
+    return
+  }
+
+  (at, edits) = nearest_entry(entries, name)
+  proof model.picking(was, entries, level, at)
+  edit entry = entries[at]
+  edit branch = entry.branch else panic("the pager checks each page's level")
+  halves = insert_beneath(edit register, branch.address, entry.name.letters, name) else {
+    branch.radius = max(branch.radius, edits)
+    prove entries == (old entries).with_item_at(at, entries[at])
+    proof if was.is_forest(old entries, level) and file_is_faithful() {
+      widening(was, old entries, at, name, register.pages, entries[at])
+    }
+
+    return
+  }
+
+  measured = Page.around(representative, halves).entries
+  spec others = measured
+  entries.remove(at)
+  entries.append(measured)
+  proof if was.is_forest(old entries, level) and file_is_faithful() {
+    model.remeasuring(register.pages, halves, others, level)
+    model.replacing(was, old entries, at, register.pages, others, entries)
+  }
+}
+
 // Returns the closest representative's position and distance. The tighter branch wins a tie.
 fn nearest_entry(entries: [Entry], name: Name) -> (Size, Size) {
+  claim result.0 < entries.size
+    and result.1 == distance.edits(entries[result.0].name.letters, name.letters)
+
   ranks = entries.map(entry => (distance.between(entry.name.letters, name.letters), entry.radius()))
   at = ranks.find_min_by(rank => rank) else panic("a page of branches is never empty")
   (at, ranks[at].0)

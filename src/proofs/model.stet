@@ -191,3 +191,62 @@ pub proof fn dividing(pages: Pages, entries: [Entry], first: [Entry], second: [E
   counting_by_entry(pages, first)
   counting_by_entry(pages, second)
 }
+
+pub proof fn taking_out(pages: Pages, address: Address, representative: [Char]) {
+  (entries, later) = (pages.entries(address), pages.with_slot(address, :taken_out))
+  claim if pages.is_tree(address, representative) {
+    later.is_forest(entries, address.level)
+      and later.names_in(entries) == pages.names_at(address)
+      and [address] + later.addresses_in(entries) == pages.addresses_at(address)
+  }
+
+  prove if pages.is_tree(address, representative) { pages.is_forest(entries, address.level) }
+  changing_beside(pages, entries, address, :taken_out)
+}
+
+pub proof fn picking(pages: Pages, entries: [Entry], level: Int, at: Int) {
+  require 0 <= at < entries.size
+  claim if pages.is_forest(entries, level) { pages.is_forest([entries[at]], level) }
+  claim if pages.is_forest(entries, level) and entries[at].branch is some(branch) {
+    pages.is_tree(branch.address, entries[at].name.letters)
+  }
+
+  dividing(pages, entries, entries.without(at), [entries[at]])
+  prove pages.addresses_in([entries[at]]) == pages.addresses_under(entries[at])
+}
+
+// A change beneath one entry, which puts `others` in its place, can't reach the rest of its page.
+pub proof fn replacing(
+  pages: Pages,
+  entries: [Entry],
+  at: Int,
+  later: Pages,
+  others: [Entry],
+  changed: [Entry],
+) {
+  require 0 <= at < entries.size, is_permutation(entries.without(at) + others, changed)
+
+  level = level_of(entries[at])
+
+  require pages.is_forest(entries, level), later.is_forest(others, level)
+  require pages.keeps_to(pages.addresses_under(entries[at]), later, later.addresses_in(others))
+
+  claim later.is_forest(changed, level) and pages.leaves_alone(entries.without(at), later)
+  claim pages.keeps_to(pages.addresses_in(entries), later, later.addresses_in(changed))
+  claim every name: Name {
+    later.names_in(changed).count_of(name) - later.names_in(others).count_of(name)
+      == pages.names_in(entries).count_of(name) - pages.names_under(entries[at]).count_of(name)
+  }
+
+  rest = entries.without(at)
+  dividing(pages, entries, rest, [entries[at]])
+  dividing(later, changed, rest, others)
+  prove pages.addresses_in([entries[at]]) == pages.addresses_under(entries[at])
+  prove pages.is_forest(rest, level)
+  forest_is_lower(pages, rest, level)
+  prove every address in pages.addresses_in(rest) {
+    not pages.addresses_under(entries[at]).has(address)
+  }
+
+  entries_are_untouched(pages, rest, level, later)
+}

@@ -108,3 +108,63 @@ proof fn splitting(pages: Pages, entries: [Entry], first: Placed, second: Placed
       + [second.address]
       + pages.addresses_in(second.entries)
 }
+
+// In the `later` pages, the entries have become the `changed` ones, which have this name as well.
+spec fn is_inserted_in(
+  pages: Pages,
+  entries: [Entry],
+  level: Int,
+  name: Name,
+  later: Pages,
+  changed: [Entry],
+) -> Bool {
+  later.is_forest(changed, level)
+    and is_permutation(later.names_in(changed), pages.names_in(entries) + [name])
+    and pages.keeps_to(pages.addresses_in(entries), later, later.addresses_in(changed))
+}
+
+// The same for a page, which may have split in two `halves`.
+spec fn is_inserted_at(
+  pages: Pages,
+  address: Address,
+  representative: [Char],
+  name: Name,
+  later: Pages,
+  halves: List<Entry>?,
+) -> Bool {
+  (had, expected) = (pages.addresses_at(address), pages.names_at(address) + [name])
+  if halves is some(both) {
+    later.is_forest(both, address.level + 1)
+      and is_permutation(later.names_in(both), expected)
+      and pages.keeps_to(had, later, later.addresses_in(both))
+  } else {
+    later.is_tree(address, representative)
+      and is_permutation(later.names_at(address), expected)
+      and pages.keeps_to(had, later, later.addresses_at(address))
+  }
+}
+
+// A branch that has gained a name only has to reach that one too.
+proof fn widening(pages: Pages, entries: [Entry], at: Int, name: Name, later: Pages, wider: Entry) {
+  require 0 <= at < entries.size
+
+  entry = entries[at]
+  level = model.level_of(entry)
+
+  require pages.is_forest(entries, level), wider.name == entry.name
+  require entry.branch is some(branch)
+    and is_inserted_at(pages, branch.address, entry.name.letters, name, later, none)
+    and wider.branch is some(widened)
+    and widened.address == branch.address
+    and widened.radius == max(branch.radius, distance.edits(entry.name.letters, name.letters))
+
+  claim is_inserted_in(pages, entries, level, name, later, entries.with_item_at(at, wider))
+
+  prove later.addresses_in([wider]) == later.addresses_under(wider)
+  prove later.names_in([wider]) == later.names_under(wider)
+  prove is_permutation(later.names_under(wider), pages.names_under(entry) + [name])
+  prove is_radius(entry.radius(), entry.name.letters, pages.names_under(entry))
+  prove is_radius(wider.radius(), entry.name.letters, later.names_under(wider))
+  prove later.is_sound_under(wider)
+  model.replacing(pages, entries, at, later, [wider], entries.with_item_at(at, wider))
+}
