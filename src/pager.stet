@@ -34,8 +34,17 @@ pub spec fn file_is_faithful() -> Bool {
 pub spec fn Pager.is_tree(self) -> Bool { @pages.is_tree(@summary.root, page.root_representative) }
 pub spec fn Pager.on_file(self) -> [Name] { @pages.names_at(@summary.root) }
 
+// Every distance is true, no two names have the same letters, and the count of them is right.
+pub spec fn Pager.is_sound(self) -> Bool {
+  @is_tree()
+    and @on_file().all_distinct(name => name.letters)
+    and @summary.name_count == @on_file().size
+}
+
 // Starts an empty register, which exists once it's committed.
 pub fn create(folder: Path, capacity: Capacity) -> Pager {
+  claim if succeeds { result.is_sound() and result.on_file().is_empty() }
+
   var store = records.open(folder, :create)
   _ = store.add()  // The summary comes first.
   root = Address { id: store.add(), level: 0 }

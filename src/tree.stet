@@ -10,16 +10,53 @@ import ./split
 
 // Returns, for each name in turn, the spelling that was already on file, or none if it was added.
 pub fn add(edit register: Pager, batch: [Name]) -> List<Text?> {
+  spec was_sound = (old register).is_sound()
+  spec had = (old register).on_file()
+  claim if succeeds and was_sound and file_is_faithful() {
+    register.is_sound()
+      and result.size == batch.size
+      and are_added(had, batch, result, register.on_file())
+  }
+
   var on_file = Spellings(), earlier = List<Text?>()
-  look_up(register, register.summary.root, letters_of(batch), edit on_file)
-  for name in batch {
+  wanted = letters_of(batch)
+  look_up(register, register.summary.root, wanted, edit on_file)
+  for at, name in batch {
+    invariant earlier.size == at
+    invariant if was_sound and file_is_faithful() { register.is_sound() }
+    invariant if was_sound and file_is_faithful() {
+      are_looked_up(register.on_file(), wanted, Spellings(), on_file)
+    }
+
+    invariant if was_sound and file_is_faithful() {
+      are_added(had, batch, earlier, register.on_file())
+    }
+
     earlier.push(copy on_file.get(name.letters))
     if on_file.has(name.letters) { continue }
+    spec before = register.on_file()
     insert(edit register, name)
+    proof staying_distinct(before, name, register.on_file())
     on_file[name.letters] = name.spelling
   }
 
   earlier
+}
+
+// The register `has` what it `had` and the names that are reported as added, and no others. Each
+// spelling that's reported in place of one is on file.
+pub spec fn are_added(had: [Name], batch: [Name], earlier: [Text?], has: [Name]) -> Bool {
+  earlier.size <= batch.size
+    and is_permutation(has, had + reported_as_added(batch, earlier))
+    and every at, found in earlier {
+      if found is some(spelling) { has.has(Name { ..batch[at], spelling }) }
+    }
+}
+
+spec fn reported_as_added(batch: [Name], earlier: [Text?]) -> [Name] {
+  if earlier.is_empty() or earlier.size > batch.size { return [] }
+  at = earlier.size - 1
+  reported_as_added(batch, earlier[..at]) + if earlier[at] is none { [batch[at]] } else { [] }
 }
 
 // Returns, for each name in turn, the spelling that was removed, or none if it wasn't on file.
@@ -70,18 +107,43 @@ fn collect(register: Pager, address: Address, edit found: List<Name>) {
 type Wanted = Set<List<Char>>
 type Spellings = Map<List<Char>, Text>
 
-fn letters_of(batch: [Name]) -> Wanted { Set.of(batch.map(name => name.letters)) }
+fn letters_of(batch: [Name]) -> Wanted {
+  claim every letters: List<Char> {
+    result.has(letters) == any name in batch { name.letters == letters }
+  }
+
+  Set.of(batch.map(name => name.letters))
+}
 
 // More names than this would rule out few branches, so it's quicker to read every page once.
 const few_names = 16
 
 fn may_hold(entry: Entry, wanted: Wanted) -> Bool {
+  claim every letters: List<Char> {
+    if wanted.has(letters) and distance.edits(entry.name.letters, letters) <= entry.radius() {
+      result
+    }
+  } by {
+    distance.is_symmetric(letters, entry.name.letters)
+  }
+
   wanted.size > few_names
     or wanted.any(letters => distance.between(letters, entry.name.letters) <= entry.radius())
 }
 
 fn look_up(register: Pager, address: Address, wanted: Wanted, edit found: Spellings) {
-  for entry in register.read(address).value.entries {
+  spec pages = register.pages
+  claim if succeeds and pages.is_sound_beneath(address) and file_is_faithful() {
+    are_looked_up(pages.names_at(address), wanted, old found, found)
+  }
+
+  entries = register.read(address).value.entries
+  for at, entry in entries {
+    invariant if pages.is_sound_beneath(address) and file_is_faithful() {
+      entries == pages.entries(address)
+        and are_looked_up(pages.names_in(entries[..at]), wanted, old found, found)
+    }
+
     if entry.branch is some(branch) {
       if may_hold(entry, wanted) { look_up(register, branch.address, wanted, edit found) }
     } else if wanted.has(entry.name.letters) {

@@ -168,3 +168,27 @@ proof fn widening(pages: Pages, entries: [Entry], at: Int, name: Name, later: Pa
   prove later.is_sound_under(wider)
   model.replacing(pages, entries, at, later, [wider], entries.with_item_at(at, wider))
 }
+
+// The spellings that are `found` have gained those of the wanted names that were `seen`, and no
+// others.
+spec fn are_looked_up(seen: [Name], wanted: Wanted, earlier: Spellings, found: Spellings) -> Bool {
+  (every name in seen {
+    if wanted.has(name.letters) { found.has(name.letters) }
+  })
+    and every letters: List<Char> {
+      found.get(letters) == earlier.get(letters) or any name in seen {
+        name.letters == letters and found.get(letters) == name.spelling
+      }
+    }
+}
+
+proof fn staying_distinct(had: [Name], name: Name, has: [Name]) {
+  claim if is_permutation(has, had + [name]) { has.size == had.size + 1 }
+  claim if is_permutation(has, had + [name])
+      and had.all_distinct(each => each.letters)
+      and every other in had { other.letters != name.letters } {
+    has.all_distinct(each => each.letters)
+  }
+
+  permutation_distinct(has, had + [name], each => each.letters)
+}
