@@ -105,6 +105,8 @@ pub fn Pager.allocate(edit self, level: u8) -> Address {
 }
 
 pub fn Pager.remove(edit self, address: Address) {
+  claim @summary == old @summary and identical(@pages, (old @pages).with_slot(address, :free))
+
   _ = @changed.swap_remove(address)
   @pages = proof_only(@pages.with_slot(address, :free))
   @records.remove(address.id)

@@ -61,11 +61,67 @@ spec fn reported_as_added(batch: [Name], earlier: [Text?]) -> [Name] {
 
 // Returns, for each name in turn, the spelling that was removed, or none if it wasn't on file.
 pub fn remove(edit register: Pager, batch: [Name]) -> List<Text?> {
-  var removed = Spellings()
-  _ = remove_beneath(edit register, register.summary.root, letters_of(batch), edit removed)
+  spec had = (old register).on_file()
+  claim if succeeds and (old register).is_sound() and file_is_faithful() {
+    register.is_sound()
+      and (every name: Name {
+        register.on_file().has(name) == (had.has(name) and not has_letters(batch, name.letters))
+      })
+      and are_reported_as_removed(had, batch, result)
+  }
+
+  var removed = List<Name>()
+  wanted = letters_of(batch)
+  _ = remove_beneath(
+    edit register,
+    register.summary.root,
+    proof_only(page.root_representative),
+    wanted,
+    edit removed,
+  )
+  proof if (old register).is_sound() and file_is_faithful() {
+    thinning(had, wanted, removed, register.on_file())
+  }
+
   register.summary.name_count -= removed.size
   lower_root(edit register)
-  batch.map(name => removed.swap_remove(name.letters))
+  spellings_removed(batch, removed)
+}
+
+pub spec fn has_letters(among: [Name], letters: [Char]) -> Bool {
+  any name in among { name.letters == letters }
+}
+
+// Each name that the register `had` is reported the first time that the batch has its letters.
+pub spec fn are_reported_as_removed(had: [Name], batch: [Name], report: [Text?]) -> Bool {
+  report.size == batch.size and every at, name in batch {
+    if report[at] is some(spelling) {
+      had.has(Name { ..name, spelling }) and not has_letters(batch[..at], name.letters)
+    } else {
+      not has_letters(had, name.letters) or has_letters(batch[..at], name.letters)
+    }
+  }
+}
+
+fn spellings_removed(batch: [Name], removed: [Name]) -> List<Text?> {
+  claim are_reported_as_removed(removed, batch, result)
+
+  var unreported = Map.of(removed, name => (name.letters, name.spelling)), report = List<Text?>()
+  spec all = unreported
+  prove every name in removed { all.has(name.letters) }
+  prove every letters, spelling in all { removed.has(Name { spelling, letters }) }
+  for at, name in batch {
+    invariant every letters: List<Char> {
+      unreported.get(letters)
+        == if has_letters(batch[..at], letters) { none } else { all.get(letters) }
+    }
+
+    invariant are_reported_as_removed(removed, batch[..at], report)
+
+    report.push(unreported.swap_remove(name.letters))
+  }
+
+  report
 }
 
 // Every name on file, in order of its letters.
@@ -108,9 +164,7 @@ type Wanted = Set<List<Char>>
 type Spellings = Map<List<Char>, Text>
 
 fn letters_of(batch: [Name]) -> Wanted {
-  claim every letters: List<Char> {
-    result.has(letters) == any name in batch { name.letters == letters }
-  }
+  claim every letters: List<Char> { result.has(letters) == has_letters(batch, letters) }
 
   Set.of(batch.map(name => name.letters))
 }
@@ -312,10 +366,7 @@ fn put_half(edit register: Pager, address: Address, half: split.Half) -> Entry {
 
   center = half.representative.letters
   put_around(edit register, address, center, half.entries)
-  prove if half.entries.size > 0 and was.is_forest(half.entries, address.level) {
-    was.names_under(half.entries[0]).size > 0
-  }
-
+  proof model.has_a_name(register.pages, address)
   radius = measure_radius(register, address, center)
   Entry { name: half.representative, offset: 0, branch: Branch { address, radius } }
 }
@@ -340,20 +391,125 @@ fn put_around(edit register: Pager, address: Address, representative: [Char], en
 fn remove_beneath(
   edit register: Pager,
   address: Address,
+  representative: ProofOnly<List<Char>>,
   wanted: Wanted,
-  edit removed: Spellings,
+  edit removed: List<Name>,
 ) -> Bool {
+  spec was = old register.pages
+  claim register.summary == old register.summary and removed.size >= old removed.size
+  claim if succeeds {
+    result == (removed.size > old removed.size) and (result or identical(register.pages, was))
+  }
+
+  claim if succeeds and was.is_tree(address, representative) and file_is_faithful() {
+    register.pages.is_tree(address, representative)
+      and was.keeps_to(
+        was.addresses_at(address),
+        register.pages,
+        register.pages.addresses_at(address),
+      )
+      and are_moved(
+        wanted,
+        was.names_at(address),
+        register.pages.names_at(address),
+        old removed,
+        removed,
+      )
+      and are_unwanted(register.pages.names_at(address), wanted)
+  }
+
   removed_before = removed.size
   var contents = register.read(address).into_owned()
+  spec entries = contents.entries
+  spec was_tree = was.is_tree(address, representative) and entries == was.entries(address)
+  prove if was_tree { was.is_forest(entries, address.level) }
   for at in reverse 0..contents.entries.size {
-    if not remove_from_entry(edit register, edit contents.entries[at], wanted, edit removed) {
-      contents.entries.remove(at)
+    invariant at <= contents.entries.size
+    invariant register.summary == old register.summary and removed.size >= removed_before
+    invariant if removed.size == removed_before {
+      identical(register.pages, was) and contents.entries == entries
     }
+
+    invariant if was_tree { are_measured_from(representative, contents.entries) }
+    invariant if was_tree and file_is_faithful() {
+      register.pages.is_forest(contents.entries, address.level)
+        and was.keeps_to(
+          was.addresses_in(entries),
+          register.pages,
+          register.pages.addresses_in(contents.entries),
+        )
+        and are_moved(
+          wanted,
+          was.names_in(entries),
+          register.pages.names_in(contents.entries),
+          old removed,
+          removed,
+        )
+        and are_cleared_from(register.pages, contents.entries, at, wanted)
+    }
+
+    remove_in(edit register, edit contents.entries, at, wanted, edit removed)
   }
 
   if removed.size == removed_before { return false }
+  proof model.putting(register.pages, address, contents)
   register.put(address, contents)
   true
+}
+
+// Removes the wanted names at one of a page's entries, and the entry too if that's all it had.
+fn remove_in(
+  edit register: Pager,
+  edit entries: List<Entry>,
+  at: Size,
+  wanted: Wanted,
+  edit removed: List<Name>,
+) {
+  require at < entries.size
+  spec was = old register.pages
+  spec level = model.level_of((old entries)[at])
+  claim register.summary == old register.summary
+    and removed.size >= old removed.size
+    and at <= entries.size
+  claim if succeeds and removed.size == old removed.size {
+    identical(register.pages, was) and entries == old entries
+  }
+
+  claim every entry in entries {
+    any earlier in old entries {
+      entry.name == earlier.name and entry.offset == earlier.offset
+    }
+  }
+
+  claim if succeeds and was.is_forest(old entries, level) and file_is_faithful() {
+    register.pages.is_forest(entries, level)
+      and was.keeps_to(
+        was.addresses_in(old entries),
+        register.pages,
+        register.pages.addresses_in(entries),
+      )
+      and are_moved(
+        wanted,
+        was.names_in(old entries),
+        register.pages.names_in(entries),
+        old removed,
+        removed,
+      )
+      and if are_cleared_from(was, old entries, at + 1, wanted) {
+        are_cleared_from(register.pages, entries, at, wanted)
+      }
+  }
+
+  proof model.picking(was, entries, level, at)
+  stays = remove_from_entry(edit register, edit entries[at], wanted, edit removed)
+  spec left = kept(entries[at], stays)
+  if not stays { entries.remove(at) }
+  proof if was.is_forest(old entries, level) and file_is_faithful() {
+    model.replacing(was, old entries, at, register.pages, left, entries)
+    prove every later in at + 1..(old entries).size {
+      (old entries).without(at)[later - 1] == (old entries)[later]
+    }
+  }
 }
 
 // Returns whether the entry stays in its page.
@@ -361,36 +517,89 @@ fn remove_from_entry(
   edit register: Pager,
   edit entry: Entry,
   wanted: Wanted,
-  edit removed: Spellings,
+  edit removed: List<Name>,
 ) -> Bool {
+  spec was = old register.pages
+  spec level = model.level_of(old entry)
+  claim register.summary == old register.summary and removed.size >= old removed.size
+  claim entry.name == old entry.name and entry.offset == old entry.offset
+  claim if succeeds and removed.size == old removed.size {
+    result and identical(register.pages, was) and entry == old entry
+  }
+
+  claim if succeeds and was.is_forest([old entry], level) and file_is_faithful() {
+    left = kept(entry, result)
+    register.pages.is_forest(left, level)
+      and was.keeps_to(
+        was.addresses_under(old entry),
+        register.pages,
+        register.pages.addresses_in(left),
+      )
+      and are_moved(
+        wanted,
+        was.names_under(old entry),
+        register.pages.names_in(left),
+        old removed,
+        removed,
+      )
+      and are_unwanted(register.pages.names_in(left), wanted)
+  }
+
   address = entry.branch?.address else {
     if not wanted.has(entry.name.letters) { return true }
-    removed[entry.name.letters] = entry.name.spelling
+    removed.push(entry.name)
     return false
   }
 
-  if may_hold(entry, wanted) and remove_beneath(edit register, address, wanted, edit removed) {
-    if register.read(address).value.entries.is_empty() {
-      register.remove(address)
-      return false
-    }
-
-    entry.branch = Branch { address, radius: measure_radius(register, address, entry.name.letters) }
+  if not may_hold(entry, wanted) { return true }
+  proof model.picking(was, [entry], level, 0)
+  if not remove_beneath(
+    edit register,
+    address,
+    proof_only(entry.name.letters),
+    wanted,
+    edit removed,
+  ) {
+    return true
   }
 
+  if register.read(address).value.entries.is_empty() {
+    register.remove(address)
+    return false
+  }
+
+  proof model.has_a_name(register.pages, address)
+  entry.branch = Branch { address, radius: measure_radius(register, address, entry.name.letters) }
   true
 }
 
 // Replaces a root that has one branch by the page beneath it, and one that has none by a leaf.
 fn lower_root(edit register: Pager) {
+  claim register.summary.name_count == old register.summary.name_count
+  claim if succeeds and (old register).is_tree() and file_is_faithful() {
+    register.is_tree() and register.on_file() == (old register).on_file()
+  }
+
   while register.summary.root.level > 0 {
+    invariant register.summary.name_count == old register.summary.name_count
+    invariant if (old register).is_tree() and file_is_faithful() {
+      register.is_tree() and register.on_file() == (old register).on_file()
+    }
+
     root = register.summary.root
     match register.read(root).value.entries {
       [] => {
         register.summary.root = register.allocate(0)
-        register.put(register.summary.root, Page { entries: [] })
+        put_around(edit register, register.summary.root, page.root_representative, [])
       }
-      [Entry { branch: some(only), .. }] => {
+      [Entry { name, branch: some(only), .. }] => {
+        proof if (old register).is_tree() and file_is_faithful() {
+          prove register.pages.is_forest(register.pages.entries(root), root.level)
+          model.picking(register.pages, register.pages.entries(root), root.level, 0)
+          prove register.on_file() == register.pages.names_at(only.address)
+          model.taking_out(register.pages, only.address, name.letters)
+        }
+
         entries = register.take_out(only.address).entries
         register.summary.root = only.address
         put_around(edit register, only.address, page.root_representative, entries)
@@ -398,6 +607,7 @@ fn lower_root(edit register: Pager) {
       else => return
     }
 
+    proof model.freeing(register.pages, root, register.summary.root, page.root_representative)
     register.remove(root)
   }
 }

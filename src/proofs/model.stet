@@ -250,3 +250,27 @@ pub proof fn replacing(
 
   entries_are_untouched(pages, rest, level, later)
 }
+
+pub proof fn has_a_name(pages: Pages, address: Address) {
+  claim if pages.is_sound_beneath(address) and pages.entries(address).size > 0 {
+    pages.names_at(address).size > 0
+  }
+
+  if pages.is_sound_beneath(address) and pages.entries(address).first() is some(entry) {
+    prove pages.names_under(entry).size > 0
+  }
+}
+
+// Freeing a higher page leaves a tree alone.
+pub proof fn freeing(pages: Pages, higher: Address, root: Address, representative: [Char]) {
+  later = pages.with_slot(higher, :free)
+  claim if pages.is_tree(root, representative) and root.level < higher.level {
+    later.is_tree(root, representative) and later.names_at(root) == pages.names_at(root)
+  }
+
+  if pages.is_tree(root, representative) and root.level < higher.level {
+    prove pages.is_forest(pages.entries(root), root.level)
+    forest_is_lower(pages, pages.entries(root), root.level)
+    entries_are_untouched(pages, pages.entries(root), root.level, later)
+  }
+}

@@ -192,3 +192,46 @@ proof fn staying_distinct(had: [Name], name: Name, has: [Name]) {
 
   permutation_distinct(has, had + [name], each => each.letters)
 }
+
+// Only wanted names have left those that a branch `had`, and each has joined the `removed`.
+spec fn are_moved(
+  wanted: Wanted,
+  had: [Name],
+  has: [Name],
+  earlier: [Name],
+  removed: [Name],
+) -> Bool {
+  every name: Name {
+    has.count_of(name) + removed.count_of(name) == had.count_of(name) + earlier.count_of(name)
+      and (wanted.has(name.letters) or has.count_of(name) == had.count_of(name))
+  }
+}
+
+spec fn are_unwanted(left: [Name], wanted: Wanted) -> Bool {
+  every name in left { not wanted.has(name.letters) }
+}
+
+spec fn are_cleared_from(pages: Pages, entries: [Entry], first: Int, wanted: Wanted) -> Bool {
+  every at, entry in entries { at < first or are_unwanted(pages.names_under(entry), wanted) }
+}
+
+spec fn kept(entry: Entry, stays: Bool) -> [Entry] {
+  if stays { [entry] } else { [] }
+}
+
+proof fn thinning(had: [Name], wanted: Wanted, removed: [Name], has: [Name]) {
+  require are_moved(wanted, had, has, [], removed), are_unwanted(has, wanted)
+  require had.all_distinct(name => name.letters)
+  claim has.all_distinct(name => name.letters) and has.size + removed.size == had.size
+  claim every name: Name {
+    has.has(name) == (had.has(name) and not wanted.has(name.letters))
+  }
+
+  claim every name: Name {
+    removed.has(name) == (had.has(name) and wanted.has(name.letters))
+  }
+
+  prove is_permutation(has + removed, had)
+
+  permutation_distinct(has + removed, had, name => name.letters)
+}
