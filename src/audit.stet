@@ -2,12 +2,22 @@
 // no shortcuts, so that it shares none of the tree's mistakes.
 import ./blocks { Error }
 import ./distance
+import ./model { Pages }
+import ./names { Name }
 import ./page { Address }
 import ./pager { Pager }
 
 pub data Census { names: Size, pages: Size, levels: Int }
 
+// Every page that has been read is the model's.
+spec fn has_read_from(stored: Pages) -> Bool {
+  every Pager.read(_, address) returned found { stored.at(address) == :holds(found.value) }
+}
+
 pub fn check(register: Pager) -> Census {
+  // A register that passes is all that the claims about adding, removing and searching ask for.
+  claim if succeeds and has_read_from(register.pages) { register.is_sound() }
+
   summary = register.summary
   var pages = List<Address>()
   found = check_page(register, summary.root, page.root_representative, edit pages)
@@ -27,12 +37,33 @@ fn check_page(
   representative: [Char],
   edit pages: List<Address>,
 ) -> List<List<Char>> {
+  spec stored = register.pages
+  claim if succeeds and has_read_from(stored) {
+    stored.is_sound_at(address, representative)
+      and result == letters_of(stored.names_at(address))
+      and pages == old pages + stored.addresses_at(address)
+  }
+
   pages.push(address)
-  entries = register.read(address).value.entries
+  contents = register.read(address)
+  entries = contents.value.entries
+  if not contents.value.belongs_at(address.level) {
+    fail damaged(address, "an entry from another level")
+  }
+
   if entries.size > register.summary.capacity { fail damaged(address, "too many entries") }
 
   var found = List<List<Char>>()
-  for entry in entries {
+  for at, entry in entries {
+    invariant if has_read_from(stored) {
+      stored.has_page(address)
+        and entries == stored.entries(address)
+        and model.are_measured_from(representative, entries[..at])
+        and (every done in entries[..at] { stored.is_sound_under(done) })
+        and found == letters_of(stored.names_in(entries[..at]))
+        and pages == old pages + [address] + stored.addresses_in(entries[..at])
+    }
+
     letters = entry.name.letters
     if entry.offset != distance.between(representative, letters) {
       fail damaged(address, "a wrong offset for {entry.name.spelling}")
@@ -40,8 +71,12 @@ fn check_page(
 
     if entry.branch is some(branch) {
       beneath = check_page(register, branch.address, letters, edit pages)
-      if beneath.map(name => distance.between(letters, name)).max() != branch.radius {
+      if farthest(letters, beneath) != branch.radius {
         fail damaged(address, "a wrong radius for {entry.name.spelling}")
+      }
+
+      prove if has_read_from(stored) {
+        model.is_radius(branch.radius, letters, stored.names_at(branch.address))
       }
 
       found.append(beneath)
@@ -52,5 +87,16 @@ fn check_page(
 
   found
 }
+
+fn farthest(center: [Char], found: [List<Char>]) -> Size? {
+  claim if result is some(most) {
+    (every letters in found { distance.edits(center, letters) <= most })
+      and any letters in found { distance.edits(center, letters) == most }
+  }
+
+  found.map(letters => distance.between(center, letters)).max()
+}
+
+spec fn letters_of(found: [Name]) -> [List<Char>] { found.map(name => name.letters) }
 
 fn damaged(address: Address, fault: Str) -> Error { :damaged("page {address.id} has {fault}") }

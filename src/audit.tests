@@ -52,3 +52,12 @@ test "a page that nothing leads to is noticed" {
   _ = register.allocate(0)
   expect check(register) fails Error.damaged("nothing leads to block 5")
 }
+
+test "a name in a page of branches is noticed, even before a commit" {
+  var register = by_hand([("Rampur", 0)], 0, 1)
+  register.put(register.summary.root, Page {
+    entries: [Entry { name: names.parse("a"), offset: 1 }],
+  })
+
+  expect check(register) fails Error.damaged("page 4 has an entry from another level")
+}

@@ -114,7 +114,12 @@ pub fn Pager.remove(edit self, address: Address) {
 
 // Fails unless these pages are all that the file holds.
 pub fn Pager.check_space(self, pages: [Address]) {
-  @records.check([summary_id] + pages.map(address => address.id))
+  claim if succeeds { model.has_no_repeats(pages) }
+
+  ids = [summary_id] + pages.map(address => address.id)
+  @records.check(ids)
+  prove every at, address in pages { ids[at + 1] == address.id }
+  proof model.distinct_has_no_repeats(pages)
 }
 
 pub fn Pager.has_ledger(self) -> Bool { @records.has_ledger() }

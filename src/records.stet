@@ -61,15 +61,31 @@ pub fn Records.remove(edit self, id: Id) {
 
 // Fails unless every block is either free or in exactly one of these records.
 pub fn Records.check(self, ids: [Id]) {
+  claim if succeeds { ids.all_distinct(id => id) }
+
   var used = Set<Id>()
-  for id in [free_list] + ids {
-    for number in @chain(id) {
-      if not used.add(number) { fail Error.damaged("block {number} is used twice") }
-    }
+  @mark_chain(free_list, edit used)
+  for at, id in ids {
+    invariant ids[..at].all_distinct(each => each) and every done in ids[..at] { used.has(done) }
+
+    @mark_chain(id, edit used)
   }
 
   for number in 1..@blocks.count() {
     if not used.has(number) { fail Error.damaged("nothing leads to block {number}") }
+  }
+}
+
+fn Records.mark_chain(self, id: Id, edit used: Set<Id>) {
+  claim if succeeds {
+    not (old used).has(id) and used.has(id) and used.has_all(old used)
+  }
+
+  chain = @chain(id)
+  for at, number in chain {
+    invariant used.has_all(old used) and (at == 0 or (not (old used).has(id) and used.has(id)))
+
+    if not used.add(number) { fail Error.damaged("block {number} is used twice") }
   }
 }
 
@@ -86,6 +102,8 @@ fn Records.release(edit self, number: Id) {
 }
 
 fn Records.chain(self, id: Id) -> List<Id> {
+  claim if succeeds { result.first() == id }
+
   var chain = List<Id>()
   @walk(id, (number, _) => chain.push(number))
   chain

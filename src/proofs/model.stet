@@ -274,3 +274,14 @@ pub proof fn freeing(pages: Pages, higher: Address, root: Address, representativ
     entries_are_untouched(pages, pages.entries(root), root.level, later)
   }
 }
+
+pub proof fn distinct_has_no_repeats(addresses: [Address]) {
+  require addresses.all_distinct(address => address)
+  decreases addresses.size
+  claim has_no_repeats(addresses)
+
+  if addresses.last() is some(final) {
+    distinct_has_no_repeats(addresses[..addresses.size - 1])
+    prove not addresses[..addresses.size - 1].has(final)
+  }
+}
