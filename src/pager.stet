@@ -126,7 +126,8 @@ pub fn Pager.has_ledger(self) -> Bool { @records.has_ledger() }
 
 pub fn Pager.commit(take self) -> blocks.Committed {
   var store = take @records
-  if not @changed.is_empty() { store.write(summary_id, bytes.encode(@summary)) }
+  summary = bytes.encode(@summary)
+  if summary != store.read(summary_id) { store.write(summary_id, summary) }
   for address, contents in @changed { store.write(address.id, bytes.encode(contents.value)) }
   store.commit()
 }
