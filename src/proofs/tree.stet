@@ -1,4 +1,4 @@
-// Why the tree's walks may skip a branch.
+// What each of the tree's steps does to its pages, and why that keeps them sound.
 part of tree
 
 // The page is sound, and its offsets limit how far each of its entries is from the center.
@@ -205,6 +205,22 @@ spec fn are_moved(
     has.count_of(name) + removed.count_of(name) == had.count_of(name) + earlier.count_of(name)
       and (wanted.has(name.letters) or has.count_of(name) == had.count_of(name))
   }
+}
+
+// In the `later` pages, the entries have become the `changed` ones, by losing wanted names.
+spec fn is_removed_in(
+  pages: Pages,
+  entries: [Entry],
+  level: Int,
+  wanted: Wanted,
+  later: Pages,
+  changed: [Entry],
+  earlier: [Name],
+  removed: [Name],
+) -> Bool {
+  later.is_forest(changed, level)
+    and pages.keeps_to(pages.addresses_in(entries), later, later.addresses_in(changed))
+    and are_moved(wanted, pages.names_in(entries), later.names_in(changed), earlier, removed)
 }
 
 spec fn are_unwanted(left: [Name], wanted: Wanted) -> Bool {
