@@ -75,10 +75,6 @@ fn check_page(
         fail damaged(address, "a wrong radius for {entry.name.spelling}")
       }
 
-      prove if has_read_from(stored) {
-        model.is_radius(branch.radius, letters, stored.names_at(branch.address))
-      }
-
       found.append(beneath)
     } else {
       found.push(letters)

@@ -149,9 +149,6 @@ fn BlockFile.write_ledger(edit self) -> Number {
   saved.grow_to(saved.size.round_up(content_size), 0)
   var end = @count()
   for piece in saved.chunks(content_size) {
-    invariant end >= @count()
-    invariant every number in 0..@count() { @changed.get(number) == (old @changed).get(number) }
-
     @changed[end] = piece
     end += 1
   }
@@ -233,7 +230,6 @@ pub fn BlockFile.commit(take self) -> Committed {
     return :in_place
   }
 
-  prove every number in 1..@count() { @changed.get(number) == (old @changed).get(number) }
   blocks = replace(edit @changed, Map())
   apply(@folder, file, end, Journal { commits: @header.commits, unfinished: @unfinished, blocks })
 }

@@ -23,6 +23,7 @@ pub fn between(a: [Char], b: [Char]) -> Size {
   // One row of the usual table: the edits from the letters of `a` so far to each prefix of `b`.
   var row = List.filled_by(b.size + 1, j => j)
   for i, letter in a {
+    // The row is complete for the letters of `a` before this one.
     invariant every j in 0..row.size { row[j] == edits(a[..i], b[..j]) }
 
     var diagonal = row[0], left = i + 1

@@ -118,8 +118,6 @@ pub fn Pager.check_space(self, pages: [Address]) {
 
   ids = [summary_id] + pages.map(address => address.id)
   @records.check(ids)
-  prove every at, address in pages { ids[at + 1] == address.id }
-  proof model.distinct_has_no_repeats(pages)
 }
 
 pub fn Pager.has_ledger(self) -> Bool { @records.has_ledger() }

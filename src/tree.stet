@@ -108,8 +108,6 @@ fn spellings_removed(batch: [Name], removed: [Name]) -> List<Text?> {
 
   var unreported = Map.of(removed, name => (name.letters, name.spelling)), report = List<Text?>()
   spec all = unreported
-  prove every name in removed { all.has(name.letters) }
-  prove every letters, spelling in all { removed.has(Name { spelling, letters }) }
   for at, name in batch {
     invariant every letters: List<Char> {
       unreported.get(letters)

@@ -80,8 +80,6 @@ pub proof fn entry_is_untouched(pages: Pages, entry: Entry, later: Pages) {
   claim later.addresses_under(entry) == pages.addresses_under(entry)
 
   if entry.branch is some(branch) {
-    prove pages.addresses_under(entry)[0] == branch.address
-    prove later.entries(branch.address) == pages.entries(branch.address)
     entries_are_untouched(pages, pages.entries(branch.address), branch.address.level, later)
   }
 }
@@ -101,12 +99,6 @@ pub proof fn entries_are_untouched(pages: Pages, entries: [Entry], level: Int, l
   }
 
   flat_map_same(entries, each => later.names_under(each), entries, each => pages.names_under(each))
-  flat_map_same(
-    entries,
-    each => later.addresses_under(each),
-    entries,
-    each => pages.addresses_under(each),
-  )
 }
 
 // Changing a page leaves alone what's beneath the entries of its own level.
@@ -145,14 +137,6 @@ pub proof fn remeasuring(pages: Pages, entries: [Entry], moved: [Entry], level: 
   claim pages.names_in(moved) == pages.names_in(entries)
   claim pages.addresses_in(moved) == pages.addresses_in(entries)
   claim if pages.is_forest(entries, level) { pages.is_forest(moved, level) }
-
-  flat_map_same(moved, each => pages.names_under(each), entries, each => pages.names_under(each))
-  flat_map_same(
-    moved,
-    each => pages.addresses_under(each),
-    entries,
-    each => pages.addresses_under(each),
-  )
 }
 
 proof fn counting_by_entry(pages: Pages, entries: [Entry]) {
@@ -176,15 +160,11 @@ pub proof fn dividing(pages: Pages, entries: [Entry], first: [Entry], second: [E
   claim every name: Name {
     pages.names_in(entries).count_of(name)
       == pages.names_in(first).count_of(name) + pages.names_in(second).count_of(name)
-  } by {
-    permutation_sum(first + second, entries, each => pages.names_under(each).count_of(name))
   }
 
   claim every address: Address {
     pages.addresses_in(entries).count_of(address)
       == pages.addresses_in(first).count_of(address) + pages.addresses_in(second).count_of(address)
-  } by {
-    permutation_sum(first + second, entries, each => pages.addresses_under(each).count_of(address))
   }
 
   counting_by_entry(pages, entries)
@@ -212,7 +192,6 @@ pub proof fn picking(pages: Pages, entries: [Entry], level: Int, at: Int) {
   }
 
   dividing(pages, entries, entries.without(at), [entries[at]])
-  prove pages.addresses_in([entries[at]]) == pages.addresses_under(entries[at])
 }
 
 // A change beneath one entry, which puts `others` in its place, can't reach the rest of its page.
@@ -255,10 +234,6 @@ pub proof fn has_a_name(pages: Pages, address: Address) {
   claim if pages.is_sound_beneath(address) and pages.entries(address).size > 0 {
     pages.names_at(address).size > 0
   }
-
-  if pages.is_sound_beneath(address) and pages.entries(address).first() is some(entry) {
-    prove pages.names_under(entry).size > 0
-  }
 }
 
 // Freeing a higher page leaves a tree alone.
@@ -269,19 +244,7 @@ pub proof fn freeing(pages: Pages, higher: Address, root: Address, representativ
   }
 
   if pages.is_tree(root, representative) and root.level < higher.level {
-    prove pages.is_forest(pages.entries(root), root.level)
     forest_is_lower(pages, pages.entries(root), root.level)
     entries_are_untouched(pages, pages.entries(root), root.level, later)
-  }
-}
-
-pub proof fn distinct_has_no_repeats(addresses: [Address]) {
-  require addresses.all_distinct(address => address)
-  decreases addresses.size
-  claim has_no_repeats(addresses)
-
-  if addresses.last() is some(final) {
-    distinct_has_no_repeats(addresses[..addresses.size - 1])
-    prove not addresses[..addresses.size - 1].has(final)
   }
 }

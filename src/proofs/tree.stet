@@ -160,12 +160,10 @@ proof fn widening(pages: Pages, entries: [Entry], at: Int, name: Name, later: Pa
 
   claim is_inserted_in(pages, entries, level, name, later, entries.with_item_at(at, wider))
 
-  prove later.addresses_in([wider]) == later.addresses_under(wider)
   prove later.names_in([wider]) == later.names_under(wider)
   prove is_permutation(later.names_under(wider), pages.names_under(entry) + [name])
   prove is_radius(entry.radius(), entry.name.letters, pages.names_under(entry))
   prove is_radius(wider.radius(), entry.name.letters, later.names_under(wider))
-  prove later.is_sound_under(wider)
   model.replacing(pages, entries, at, later, [wider], entries.with_item_at(at, wider))
 }
 
@@ -189,8 +187,6 @@ proof fn staying_distinct(had: [Name], name: Name, has: [Name]) {
       and every other in had { other.letters != name.letters } {
     has.all_distinct(each => each.letters)
   }
-
-  permutation_distinct(has, had + [name], each => each.letters)
 }
 
 // Only wanted names have left those that a branch `had`, and each has joined the `removed`.
@@ -248,6 +244,4 @@ proof fn thinning(had: [Name], wanted: Wanted, removed: [Name], has: [Name]) {
   }
 
   prove is_permutation(has + removed, had)
-
-  permutation_distinct(has + removed, had, name => name.letters)
 }

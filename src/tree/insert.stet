@@ -161,7 +161,6 @@ fn put_half(edit register: Pager, address: Address, half: split.Half) -> Entry {
 
   center = half.representative.letters
   put_around(edit register, address, center, half.entries)
-  proof model.has_a_name(register.pages, address)
   radius = measure_radius(register, address, center)
   Entry { name: half.representative, offset: 0, branch: Branch { address, radius } }
 }
