@@ -21,7 +21,9 @@ SPEC.md leaves these open. Each has the answer that the program gives today.
 - A name that's blank, isn't UTF-8 or has a control character refuses its whole batch. Blank lines in a `--from` file are skipped.
 - All the names of one `add` or `remove` are one change. Adding a name that's on file isn't an error, and a name that isn't on file doesn't stop the others from being removed.
 - Only `init` makes a register, so a mistyped folder is an error and not a new register.
+- A `pages` file with no bytes, or a `journal` with no `pages`, is a damaged register. `init` never starts again over a damaged one, so move its files away first.
+- A command only reports damage in the blocks that it reads. If it needs none of the damaged ones, it gives its usual answer.
 - A comparison is one count of the edits between the query and a name or a representative.
 - A removed name that was a representative stays in the file as a signpost, until its page is empty or splits. `tree` shows it, but `find` and `list` never do. Removal doesn't erase a name's bytes for certain.
-- Empty pages are freed and used again. Thin pages aren't merged, and the file never shrinks.
+- Empty pages are freed and used again. Thin pages aren't merged, and removing names never shrinks the file.
 - If a change reaches the journal but can't be copied into the pages, as on a full disk, it counts as made, with a warning. After exit code 3 a change may or may not have been made, and it's safe to run it again.

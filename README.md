@@ -34,22 +34,37 @@ It exits with 1 if a name to remove wasn't on file, with 2 for a bad request, an
 ## How it works
 The register is an M-tree. Each page has a representative, and a radius, which is the greatest number of edits from that to a name beneath it. A new name goes under the closest representative, and a full page splits around two of its own entries. If a query is 7 edits from a representative whose radius is 2, no name beneath it is closer than 5, so a search that has enough closer names never reads that page.
 
-The file `pages` holds the tree, in blocks with checksums. A change is saved whole in the file `journal` before it touches `pages`. After a crash, readers see the change through the journal, and the next `add` or `remove` finishes copying it.
+The file `pages` holds the tree, in blocks with checksums. It ends with a ledger of those checksums, so that an older version of a block is noticed too. A change is saved whole in the file `journal` before it touches `pages`. After a crash, readers see the change through the journal, and the next `add` or `remove` finishes copying it.
 
-In src/, blocks, records and pager store the pages, tree and split change them, and search and shortlist answer a query.
+In src/, blocks, records and pager store the pages, tree and split change them, search and shortlist answer a query, and model says what the claims mean by sound.
 
-With 650,000 made-up names, the register took 28 MB and 35 s to load. One `find` then took 0.1 s and compared 13% of the names, and one `add` or `remove` took 0.05 s. Asking for 100,000 matches took 10 s.
+With 650,000 made-up names, the register took 29 MB and 35 s to load. One `find` then took 0.1 s and compared 13% of the names, and one `add` or `remove` took 0.05 s. Asking for 100,000 matches took 10 s.
 
 ## What's proved
+A register is *sound* if every recorded distance is true, every radius is exact, no page or name is in the tree twice, and the count of names is right.
+
 - The number of edits that's worked out between two lists of letters is the Levenshtein distance, and that obeys the triangle inequality.
-- If the distances in the pages are true, a search that finishes returns exactly the closest names, with the right edits and with ties in order of their letters. So no skipped branch could have helped.
+- A new register is sound, adding and removing names keep it sound, and one that passes `check` is sound.
+- Adding names, with any splits, keeps every name that was on file. Each one that's asked for is either added, or reported with the spelling that's on file, and nothing else is added.
+- Removing names, even representatives, takes off just those, and reports each one that was on file.
+- In a sound register, a search returns exactly the closest names, with the right edits and with ties in order of their letters. So no skipped branch could have helped. A listing has every name once, in order.
+- A search reports as many comparisons and pages as it really made and read.
 - Dividing a full page's entries in two loses and repeats none, and each half's representative is one of its own entries.
-- A commit writes to `pages` only after the journal is saved, and removes the journal only after those writes are synced.
+- The journal that a commit saves has every block that its change wrote. `pages` is only written after that, and only with the journal's blocks, each in its place. The journal is only removed once all of them are written and synced. `init` needs no journal, since it saves a whole new file.
+- Only a register that's opened to read asks for a shared lock.
+
+The proofs about the tree stop at the file. They assume that a page reads back as it was put, and that a new page gets an address that isn't in use. They're also only about work that finishes, and don't say that it will.
 
 ## What's only tested
-- That adding and removing names, with their splits, keeps every other name and keeps the distances in the pages true and each radius exact. Generated changes are compared with a plain list, and audited after each step by the code behind `check`.
-- That a kill, a power cut or a failing disk leaves all of a change or none, and that typists who act at once take turns. Both are simulated at each file operation, and test/large.py tries real kills and real typists.
-- That a search does skip most of a large register, and counts its comparisons correctly.
+- Those two assumptions, on generated changes with commits between them.
+- That adding, removing and searching do finish, that `check` passes a sound register, that no page is overfull and that no block is lost. Generated changes are compared with a plain list, and audited after each step.
+- That a kill, a power cut or a failing disk leaves all of a change or none, and that typists who act at once take turns, even at `init`. Both are simulated at each file operation, and test/large.py tries real kills and real typists.
+- That a search does skip most of a large register.
 - Turning typed text into letters, the layout of the files, and all that's printed.
 
-A block's checksum is checked whenever it's read from the disk. That can't notice a block which was replaced by an older version of itself, so run `check` after a repair or a restore.
+## What's checked as it runs
+Each block of the tree is checked against its checksum and the ledger when it's read, the ledger against the header, and a journal against the pages beside it. A command that meets damage exits with 3 and gives no answer. Only `check` reads every block. Tests try blocks that were changed, moved or replaced by older versions, a file that was cut short or to nothing, and a journal from another time.
+
+These checks can't notice that a whole register was replaced by an older copy of itself, or that a journal was deleted before any of it had been copied. A folder that has lost both of its files just has no register.
+
+A register from before there were ledgers gets one at its next `add` or `remove`, after which earlier builds can't read it. Until then, each command first does the work of `check`, which misses an older block if the tree is still sound with it.
