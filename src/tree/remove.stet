@@ -62,6 +62,13 @@ fn remove_beneath(
     remove_in(edit register, edit contents.entries, at, wanted, edit removed)
   }
 
+  // Every entry has been cleared, and so has the whole page.
+  prove if was_tree and file_is_faithful() {
+    are_unwanted(register.pages.names_in(contents.entries), wanted)
+  }
+
+  // The page that was read is the model's, so the loop's facts apply.
+  prove if was.is_tree(address, representative) and file_is_faithful() { was_tree }
   if removed.size == removed_before { return false }
   proof model.putting(register.pages, address, contents)
   register.put(address, contents)
