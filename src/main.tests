@@ -247,3 +247,20 @@ test "of two inits at once, only one starts the register" with scenarios {
   other = each("init r --page-entries 4", "add r Rampur", "find r Rampur")
   scenarios.run(main, autostart: false, () => check_concurrent("init r", other, reads: reads))
 }
+
+test "a journal isn't applied to pages that were put there from another register" with scenarios {
+  with_register(() => {
+    _ = run_command("init s")
+    scenarios.main_host().edit_disk(disk => disk.syncs_before_failure = 2)
+    expect run_command("add s Agra").stderr.contains("saved in the journal")
+    scenarios.main_host().edit_disk(disk => disk.syncs_before_failure = none)
+
+    scenarios.write_file("s/pages", read_pages())
+    for arguments in ["find s x", "list s", "tree s", "check s", "add s x", "remove s x"] {
+      expect run_command(arguments)
+        == refusal(3, "the register is damaged: the journal belongs to another copy of the pages")
+    }
+
+    expect scenarios.read_file_bytes("s/pages") == read_pages()
+  })
+}
