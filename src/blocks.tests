@@ -117,6 +117,44 @@ test "changes can pile up in the journal, however many of them reached the file'
   expect marks() == [u8(5)] + List.filled(23, u8(24))
 }
 
+type Mark = u8 where it < 3
+type Marks = List<Mark> where it.size <= 3
+
+// Two registers share a past, and then go their own ways. Ours has changes left in its journal.
+test "a journal is only applied to pages that it was saved over or copied into" (
+  common: Marks,
+  ours: Marks,
+  unfinished: Marks,
+  theirs: Marks,
+) {
+  _ = fill(:create, 2, 9)
+  var versions: List<List<u8>> = [Fs.files["r/pages"]]
+  for mark in common { _ = fill(:change, 2, mark) }
+  fork = copy Fs.files["r/pages"]
+  for history in [theirs, ours] {
+    Fs.files["r/pages"] = fork
+    for mark in history {
+      _ = fill(:change, 2, mark)
+      versions.push(Fs.files["r/pages"])
+    }
+  }
+
+  var own: List<List<u8>> = [Fs.files["r/pages"]]
+  for mark in unfinished + [Mark(0)] {
+    fill_unsynced(2, mark)
+    own.push(Fs.files["r/pages"])
+  }
+
+  for pages in versions + own {
+    Fs.files["r/pages"] = pages
+    if own.has(pages) {
+      expect marks() == [0, 0]
+    } else {
+      expect marks() fails Error.damaged("the journal belongs to another copy of the pages")
+    }
+  }
+}
+
 test "a journal that has lost its pages is reported" {
   _ = fill(:create, 1, 6)
   fill_journal_only(6, 7)
