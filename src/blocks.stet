@@ -26,14 +26,26 @@ const header_block: Number = 0
 pub type Error = no_register | already_exists | damaged(Text)
 pub type Access = read_only | change | create
 
-// `commits` ties a journal to its file, in case one of them is restored without the other.
 // A file from before there were ledgers has none until its next commit.
 data Header { block_count: Number, commits: u32, ledger_checksum: u32? = none }
 Header is Bytes { is_saved = true }
 
 // A journal also has the blocks of the `unfinished` commits just before its own.
-data Journal { commits: u32, unfinished: u32 = 0, blocks: Map<Number, List<u8>> }
+// `headers` ties it to its file, in case one of them is restored without the other. They're the
+// file's header from before those commits and after each. Earlier builds only saved the counts.
+data Journal {
+  commits: u32,
+  unfinished: u32 = 0,
+  blocks: Map<Number, List<u8>>,
+  headers: List<Header>? = none,
+}
+
 Journal is Bytes { is_saved = true }
+
+fn Journal.belongs_with(self, header: Header) -> Bool {
+  headers = @headers else return @commits -% header.commits <= @unfinished +% 1
+  headers.has(header)
+}
 
 pub type BlockFile {
   folder: Path,
@@ -42,6 +54,7 @@ pub type BlockFile {
   header: Header,
   ledger: List<u32> = [],          // By block number. The header's place is unused.
   unfinished: u32 = 0,             // How many commits the journal held.
+  headers: List<Header>? = none,   // Those that the file may have, if they're known.
   changed: Map<Number, List<u8>>,  // Contents that the file may not have yet.
 }
 
@@ -101,15 +114,17 @@ fn read_journal(folder: Path) -> Journal? {
 // Sets the header to the one that the next commit will write.
 fn BlockFile.load(edit self, take found: Journal?) {
   if take found is some(journal) {
-    // The file's own header is from one of the journal's commits or just before them, unless a
-    // power cut tore it.
+    // A power cut may have torn the file's own header.
     own = some(@read_header()) catch Error(_) { none }
-    @unfinished = journal.unfinished +% 1
-    if own is some(header) and journal.commits -% header.commits > @unfinished {
+    if own is some(header) and not journal.belongs_with(header) {
       fail Error.damaged("the journal belongs to another copy of the pages")
     }
 
+    @unfinished = journal.unfinished +% 1
+    @headers = journal.headers
     @changed = journal.blocks
+  } else {
+    @headers = [@read_header()]
   }
 
   @header = @read_header()
@@ -230,8 +245,12 @@ pub fn BlockFile.commit(take self) -> Committed {
     return :in_place
   }
 
-  blocks = replace(edit @changed, Map())
-  apply(@folder, file, end, Journal { commits: @header.commits, unfinished: @unfinished, blocks })
+  apply(@folder, file, end, Journal {
+    commits: @header.commits,
+    unfinished: @unfinished,
+    blocks: replace(edit @changed, Map()),
+    headers: @headers.map(earlier => earlier + [@header]),
+  })
 }
 
 fn BlockFile.save_new_file(self) {

@@ -211,6 +211,22 @@ test "a register with no ledger is audited before it's used" with scenarios {
   })
 }
 
+// A build whose journals had no headers left this beside six_names, as it added Agra.
+const agra_journal: [u8] = embed "golden/agra.journal"
+
+test "an earlier build's journal is finished, but not over later pages" with scenarios {
+  scenarios.run(main, autostart: false, () => {
+    scenarios.write_file("r/pages", six_names)
+    scenarios.write_file("r/journal", agra_journal)
+    expect run_command("add r Puri") == CommandResult { stdout: "added: Puri\n" }
+    expect run_command("check r").stdout.starts_with("sound: 8 names")
+
+    scenarios.write_file("r/journal", agra_journal)
+    expect run_command("list r")
+      == refusal(3, "the register is damaged: the journal belongs to another copy of the pages")
+  })
+}
+
 test "an interrupted init leaves an empty register or none" with scenarios {
   scenarios.run(main, autostart: false, () => check_all_or_nothing("init r", reads: reads))
 }
