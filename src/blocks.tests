@@ -198,3 +198,18 @@ test "an older version of a block is reported while there's a journal too" {
   for at in 2 * block_size..3 * block_size { Fs.files["r/pages"][at] = older[at] }
   expect marks() fails Error.damaged("block 2 is from another version of the register")
 }
+
+test "a change isn't saved into a register that was moved into the folder's place meanwhile" {
+  _ = fill(:create, 2, 6)
+  fill_unsynced(2, 7)  // The backup's last change is in its journal.
+  io.rename("r", "backup")
+  _ = fill(:create, 2, 8)
+
+  var blocks = open("r", :change)
+  blocks.write(1, [9])
+  io.rename("r", "old")
+  io.rename("backup", "r")
+  before = copy Fs.files
+  expect blocks.commit() fails io.Error { reason: :changed, .. }
+  expect Fs.files == before and marks() == [7, 7]
+}
