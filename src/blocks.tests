@@ -1,4 +1,5 @@
 import system { FakeDisk }
+import tasks
 
 with Fs, Disk, FileInfo, FileControl = FakeDisk.new()
 
@@ -212,4 +213,31 @@ test "a change isn't saved into a register that was moved into the folder's plac
   before = copy Fs.files
   expect blocks.commit() fails io.Error { reason: :changed, .. }
   expect Fs.files == before and marks() == [7, 7]
+}
+
+type Meddling = move_folder | move_pages | overwrite_pages | cut_pages | remove_pages
+
+test "a change is refused, and writes nothing, however its pages were replaced" {
+  _ = fill(:create, each(2, 3), 6)
+  io.rename("r", "other")
+  _ = fill(:create, 2, 7)
+  if each(false, true) { fill_unsynced(2, 8) }
+
+  var blocks = open("r", :change)
+  blocks.write(1, [9])
+  _ = tasks.sleep(1s)
+  match each(Meddling.all) {
+    :move_folder => {
+      io.rename("r", "old")
+      io.rename("other", "r")
+    }
+    :move_pages => io.rename("other/pages", "r/pages")
+    :overwrite_pages => io.open_to_write("r/pages").write_at(0, io.read("other/pages"))
+    :cut_pages => io.open_to_write("r/pages").resize(block_size)
+    :remove_pages => io.remove("r/pages")
+  }
+
+  before = copy Fs.files
+  expect blocks.commit() fails io.Error { reason: :changed, .. }
+  expect Fs.files == before
 }
