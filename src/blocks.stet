@@ -50,6 +50,7 @@ fn Journal.belongs_with(self, header: Header) -> Bool {
 pub type BlockFile {
   folder: Path,
   file: io.File?,  // There's none before the first commit.
+  as_opened: io.Stat?,
   lock: io.Lock,
   header: Header,
   ledger: List<u32> = [],          // By block number. The header's place is unused.
@@ -73,9 +74,11 @@ pub fn open(folder: Path, access: Access) -> BlockFile {
     fail Error.no_register
   }
 
+  file = open_file(folder, access)
   var blocks = BlockFile {
     folder,
-    file: open_file(folder, access),
+    as_opened: file.map(opened => opened.stat()),
+    file,
     lock,
     header: Header { block_count: 1, commits: 0 },
     changed: Map(),
@@ -229,6 +232,9 @@ pub fn BlockFile.commit(take self) -> Committed {
   claim before io.remove { io.File.sync returned _ }
   claim before io.File.write_at { io.File.sync never called }
 
+  // The folder still has the file that was opened, with the same size and time.
+  claim before apply { last io.stat returned found and found == @as_opened }
+
   // The journal has every block that was changed, as it was last written.
   claim never uses files except [files.read, apply, BlockFile.save_new_file]
   claim before apply(_, _, _, journal) {
@@ -244,6 +250,9 @@ pub fn BlockFile.commit(take self) -> Committed {
     @save_new_file()
     return :in_place
   }
+
+  // A restore from a backup doesn't wait for its turn, and this change isn't one to those pages.
+  if io.stat("{@folder}/{pages_file}") != @as_opened { fail file.error(:changed) }
 
   apply(@folder, file, end, Journal {
     commits: @header.commits,
