@@ -241,3 +241,21 @@ test "a change is refused, and writes nothing, however its pages were replaced" 
   expect blocks.commit() fails io.Error { reason: :changed, .. }
   expect Fs.files == before
 }
+
+test "a reader who comes after a waiting writer doesn't go ahead of it" {
+  _ = fill(:create, 1, 6)
+  _ = tasks.all(
+    () => {
+      _first = open("r", :read_only)
+      _ = tasks.sleep(3s)
+    },
+    () => {
+      _ = tasks.sleep(1s)
+      _ = fill(:change, 1, 7)
+    },
+    () => {
+      _ = tasks.sleep(2s)
+      expect marks() == [7]
+    },
+  )
+}
