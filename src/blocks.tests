@@ -259,3 +259,24 @@ test "a reader who comes after a waiting writer doesn't go ahead of it" {
     },
   )
 }
+
+// Each reader takes turns of a second, one after another, for ten seconds.
+test "a writer only waits for the readers who already had a turn" {
+  (readers, arrival) = (each(1..=5), each(50ms, 1s, 2500ms))
+  _ = fill(:create, 1, 6)
+  start = Clock.monotonic()
+  _ = tasks.all(
+    () => tasks.map(List.filled_by(readers, at => at), at => {
+      _ = tasks.sleep(130ms * at)
+      while Clock.monotonic() - start < 10s {
+        _turn = open("r", :read_only)
+        _ = tasks.sleep(1s)
+      }
+    }),
+    () => {
+      _ = tasks.sleep(arrival)
+      _turn = open("r", :change)
+      expect Clock.monotonic() - start < arrival + 1100ms
+    },
+  )
+}
