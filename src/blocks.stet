@@ -61,19 +61,17 @@ pub type BlockFile {
 
 // Waits for its turn. Readers share a turn, and it lasts until the result is dropped.
 pub fn open(folder: Path, access: Access) -> BlockFile {
-  // Only readers share a turn, and nobody looks at the files before theirs.
+  // Only readers share a turn, and nobody reads the files before theirs, or keeps one from before.
   claim before io.lock(_, _, is_shared) { is_shared == (access is :read_only) }
-  claim before open_file { io.lock returned _ }
+  claim before io.File.read_exact { io.lock returned _ }
+  claim if succeeds {
+    after io.lock returned _ { open_file called }
+  }
+
   claim before read_journal { io.lock returned _ }
 
   if access is :create { io.make_folders(folder) }
-  lock = io.lock(
-    "{folder}/",
-    shared: access is :read_only,
-  ) catch io.Error { reason: :missing, .. } {
-    fail Error.no_register
-  }
-
+  lock = wait_for_turn(folder, access)
   file = open_file(folder, access)
   var blocks = BlockFile {
     folder,
@@ -97,6 +95,17 @@ pub fn open(folder: Path, access: Access) -> BlockFile {
   }
 
   blocks
+}
+
+// The folder's lock alone would let overlapping readers keep a writer out forever. So everyone also
+// locks the pages while they wait for it, and a writer who's waiting holds back later readers.
+fn wait_for_turn(folder: Path, access: Access) -> io.Lock {
+  is_shared = access is :read_only
+  waiting = open_file(folder, access)
+  if waiting is some(file) { file.lock(shared: is_shared) }
+  io.lock("{folder}/", shared: is_shared) catch io.Error { reason: :missing, .. } {
+    fail Error.no_register
+  }
 }
 
 fn open_file(folder: Path, access: Access) -> io.File? {
