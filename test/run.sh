@@ -26,6 +26,12 @@ printf '2\tRampur\n3\tRaampur\n4 comparisons, 1 page read, 4 names on file\n' | 
 expect_exit 1 "$PROGRAM" remove villages Rampur Agra
 printf 'removed: Rampur\nnot on file: Agra\n' | diff - out
 
+# This is Rámpur in Latin-1.
+for command in add remove find; do
+  expect_exit 2 "$PROGRAM" $command villages "$(printf 'R\341mpur')"
+  expect_text err "isn't UTF-8"
+done
+
 expect_exit 2 "$PROGRAM" find missing Rampur
 expect_text err 'no register'
 
