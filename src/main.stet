@@ -170,6 +170,7 @@ fn read_batch(batch: Batch) -> List<Name> {
   found
 }
 
-fn parse_name(typed: Str, label: Str) -> Name {
+fn parse_name(argument: Str, label: Str) -> Name {
+  typed = system.raw_name_bytes(argument)
   names.parse(typed) catch problem { fail BadInput { message: "{label} {problem.message}" } }
 }
