@@ -280,3 +280,13 @@ test "a journal isn't applied to pages that were put there from another register
     expect scenarios.read_file_bytes("s/pages") == read_pages()
   })
 }
+
+test "a list of names isn't put on file as one name" with scenarios {
+  with_register(() => {
+    expect run_command("add r --from -", input: "Agra\rPuri\rKotla\r")
+      == refusal(2, "line 1 has a line break in it")
+
+    expect run_command("add r 'Agra\nPuri'") == refusal(2, "name 1 has a line break in it")
+    expect run_command("add r 'Agra\r'") == CommandResult { stdout: "added: Agra\n" }
+  })
+}
