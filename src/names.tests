@@ -21,3 +21,17 @@ test "a name that's printed can be typed back in" (typed: Text) {
   name = parse(typed) catch _ { return }
   expect parse(name.spelling) == name
 }
+
+test "inside a name, a tab is a space, and every other control or line break is refused" {
+  for code in 0..0x3100 {
+    c = Char.of(u32(code)) else panic("these are all below the surrogates")
+    kind = unicode.category(c)
+    if c == '\t' or kind is :space_separator {
+      expect parse("a{c}b").spelling == "a b"
+    } else if kind is :control | :line_separator | :paragraph_separator {
+      expect parse("a{c}b") fails Problem(_)
+    } else {
+      expect parse("a{c}b").spelling == unicode.nfc("a{c}b")
+    }
+  }
+}
