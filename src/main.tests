@@ -290,3 +290,10 @@ test "a list of names isn't put on file as one name" with scenarios {
     expect run_command("add r 'Agra\r'") == CommandResult { stdout: "added: Agra\n" }
   })
 }
+
+test "lists that were joined together don't put a byte-order mark on file" with scenarios {
+  with_register(() => {
+    expect run_command("add r --from -", input: "\u{feff}Agra\r\n\u{feff}Rampur\r\n")
+      == CommandResult { stdout: "added: Agra\nalready on file: Rampur\n" }
+  })
+}
