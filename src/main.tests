@@ -297,3 +297,17 @@ test "lists that were joined together don't put a byte-order mark on file" with 
       == CommandResult { stdout: "added: Agra\nalready on file: Rampur\n" }
   })
 }
+
+fn as_saved(names: [Text]) -> Text {
+  ending = each("\n", "\r\n")
+  each("", "\u{feff}") + names.map(name => name + ending).join("")
+}
+
+test "lists that were joined together have the names that each has alone" with scenarios {
+  lists: List<List<Text>> = [["Agra"], [], ["Puri", "Kotla"]]
+  joined = lists.map(names => as_saved(names)).join("")
+  with_register(() => {
+    expect run_command("add r --from -", input: joined)
+      == CommandResult { stdout: "added: Agra\nadded: Puri\nadded: Kotla\n" }
+  })
+}
