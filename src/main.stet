@@ -157,7 +157,7 @@ fn read_batch(batch: Batch) -> List<Name> {
   var line_number = 0
   io.reader_or_stdin(file.path()).each_line(line => {
     line_number += 1
-    name = names.parse(line) catch problem {
+    name = names.parse(without_marks(line)) catch problem {
       if problem is :blank { return }
       fail BadInput { message: "line {line_number} {problem.message}" }
     }
@@ -168,6 +168,13 @@ fn read_batch(batch: Batch) -> List<Name> {
   }
 
   found
+}
+
+// If several lists were joined, each may have begun with a byte-order mark.
+fn without_marks(line: [u8]) -> [u8] {
+  var rest = line
+  while rest.strip_prefix("\u{feff}") is some(after) { rest = after }
+  rest
 }
 
 fn parse_name(argument: Str, label: Str) -> Name {
