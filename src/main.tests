@@ -311,3 +311,10 @@ test "lists that were joined together have the names that each has alone" with s
       == CommandResult { stdout: "added: Agra\nadded: Puri\nadded: Kotla\n" }
   })
 }
+
+test "a second list doesn't silently take the place of the first" with scenarios {
+  with_register(() => {
+    expect run_command("remove r --from villages --from -", input: "Rampur\n")
+      == refusal(2, "give --from only once (see --help)")
+  })
+}
