@@ -318,3 +318,12 @@ test "a second list doesn't silently take the place of the first" with scenarios
       == refusal(2, "give --from only once (see --help)")
   })
 }
+
+test "however a batch is given, each of its names is answered or it's refused" with scenarios {
+  sources: List<(Text, Int)> = [("Agra", 1), ("--from villages", 6), ("--from -", 2)]
+  (command, first, second) = (each("add", "remove"), sources[each(0..3)], sources[each(0..3)])
+  with_register(() => {
+    outcome = run_command("{command} r {first.0} {second.0}", input: "Puri\nKotla\n")
+    expect outcome.exit_code == 2 or outcome.stdout.lines().size == first.1 + second.1
+  })
+}
