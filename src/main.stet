@@ -30,8 +30,10 @@ data Init {
 
 data Batch {
   names: List<Text>,
-  from: cli.FileOrDash?,  // a file with a name on each line
-} where names.size > 0 or from is not none, "give a name, or --from FILE"
+  from: List<cli.FileOrDash>,  // a file with a name on each line
+}
+  where names.size > 0 or from.size > 0, "give a name, or --from FILE",
+    from.count(file => file.path() is none) <= 1, "standard input can only be read once"
 
 data Find {
   count: shortlist.Count = 5,  // how many names to show
@@ -148,18 +150,26 @@ fn commit(take register: Pager) {
   }
 }
 
-// One bad name refuses the whole batch. A file's blank lines are skipped.
+// One bad name refuses the whole batch.
 fn read_batch(batch: Batch) -> List<Name> {
   var found = List<Name>()
   for at, typed in batch.names { found.push(parse_name(typed, "name {at + 1}")) }
-  file = batch.from else return found
+  for at, file in batch.from {
+    label = if batch.from.size == 1 { "line" } else { "list {at + 1}, line" }
+    found.append(read_list(file.path(), label))
+  }
 
-  var line_number = 0
-  io.reader_or_stdin(file.path()).each_line(line => {
+  found
+}
+
+// Blank lines are skipped.
+fn read_list(path: Path?, label: Str) -> List<Name> {
+  var found = List<Name>(), line_number = 0
+  io.reader_or_stdin(path).each_line(line => {
     line_number += 1
     name = names.parse(without_marks(line)) catch problem {
       if problem is :blank { return }
-      fail BadInput { message: "line {line_number} {problem.message}" }
+      fail BadInput { message: "{label} {line_number} {problem.message}" }
     }
 
     found.push(name)

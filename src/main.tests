@@ -314,8 +314,13 @@ test "lists that were joined together have the names that each has alone" with s
 
 test "a second list doesn't silently take the place of the first" with scenarios {
   with_register(() => {
-    expect run_command("remove r --from villages --from -", input: "Rampur\n")
-      == refusal(2, "give --from only once (see --help)")
+    expect run_command("remove r --from villages --from -", input: "Rampur\n\u{1b}\n")
+      == refusal(2, "list 2, line 2 has a control character")
+
+    expect run_command("remove r --from villages --from -", input: "Agra\n").stdout
+      .ends_with("removed: Deogadh\nnot on file: Agra\n")
+
+    expect run_command("list r") == CommandResult {}
   })
 }
 
