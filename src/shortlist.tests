@@ -15,3 +15,11 @@ test "nothing is ruled out while there's room, or while it could win a tie" {
   expect full.rules_out_all(3) and not full.rules_out_all(2)
   expect full.rules_out(2, "puri".char_list()) and not full.rules_out(2, "agra".char_list())
 }
+
+fn numbered(number: Size) -> Name { Name { spelling: "", letters: "{number}".char_list() } }
+
+test "asking for every name of a large register takes no longer than sorting them" {
+  var best = Shortlist(650_000)
+  for number in reverse 0..650_000 { best.offer(numbered(number), number) }
+  expect best.matches.size == 650_000
+}
