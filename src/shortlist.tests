@@ -23,3 +23,15 @@ test "asking for every name of a large register takes no longer than sorting the
   for number in reverse 0..650_000 { best.offer(numbered(number), number) }
   expect best.matches.size == 650_000
 }
+
+test "a long shortlist that keeps losing names is quick too, in whatever order they come" {
+  (total, room) = (400_000, 200_000)
+  step = each(1, total - 1, 7919)  // Rising, falling and scattered.
+  var best = Shortlist(room)
+  for time in 0..total {
+    number = time * step % total
+    best.offer(numbered(number), number)
+  }
+
+  expect best.matches.map(found => Int(found.edits)) == List.filled_by(room, at => Int(at))
+}
