@@ -65,7 +65,7 @@ pub fn closest(register: Pager, query: [Char], count: Count) -> Answer {
     pages_read += 1
   }
 
-  Answer { matches: search.best.matches, comparisons: search.comparisons, pages_read }
+  Answer { matches: search.best.in_order(), comparisons: search.comparisons, pages_read }
 }
 
 // A page to read. The query is `to_page` edits from its representative, and at least `floor` from

@@ -6,7 +6,7 @@ fn best_of(room: Count, offers: [(Str, Size)]) -> Shortlist {
 
 test "the fewest edits win, and then the alphabet, whatever the capitals" {
   best = best_of(3, [("Puri", 2), ("Zira", 1), ("Pura", 2), ("agra", 2), ("Pura", 2), ("Ara", 3)])
-  expect best.matches.map(found => found.name.spelling) == ["Zira", "agra", "Pura"]
+  expect best.in_order().map(found => found.name.spelling) == ["Zira", "agra", "Pura"]
 }
 
 test "nothing is ruled out while there's room, or while it could win a tie" {
@@ -21,7 +21,7 @@ fn numbered(number: Size) -> Name { Name { spelling: "", letters: "{number}".cha
 test "asking for every name of a large register takes no longer than sorting them" {
   var best = Shortlist(650_000)
   for number in reverse 0..650_000 { best.offer(numbered(number), number) }
-  expect best.matches.size == 650_000
+  expect best.in_order().size == 650_000
 }
 
 test "a long shortlist that keeps losing names is quick too, in whatever order they come" {
@@ -33,5 +33,5 @@ test "a long shortlist that keeps losing names is quick too, in whatever order t
     best.offer(numbered(number), number)
   }
 
-  expect best.matches.map(found => Int(found.edits)) == List.filled_by(room, at => Int(at))
+  expect best.in_order().map(found => Int(found.edits)) == List.filled_by(room, at => Int(at))
 }

@@ -3,7 +3,7 @@ part of search
 
 // The name is on the shortlist, has been beaten, or is beneath a page that's still to be read.
 spec fn Search.tracks(self, name: Name) -> Bool {
-  shortlist.accounts_for(@best.matches, @best.room, edits(@query, name.letters), name.letters)
+  shortlist.accounts_for(@best.matches(), @best.room, edits(@query, name.letters), name.letters)
     or any visit in @queue.items() { @tree.names_at(visit.address).has(name) }
 }
 
@@ -29,7 +29,7 @@ spec fn is_true_visit(tree: Pages, root: Address, query: [Char], visit: Visit) -
 // All that the search has noted is true of the tree.
 spec fn Search.is_truthful(self) -> Bool {
   (every visit in @queue.items() { is_true_visit(@tree, @root, @query, visit) })
-    and every found in @best.matches {
+    and every found in @best.matches() {
       @tree.names_at(@root).has(found.name) and found.edits == edits(@query, found.name.letters)
     }
 }
