@@ -23,8 +23,7 @@ proof fn admitting(had: [Match], kept: [Match], offered: Match, has: [Match], ro
   }
 
   if had.size == room {
-    shuffling(had, kept + [had[0]])
-    prove every at, listed in kept { (kept + [had[0]])[at] == listed }
+    // Every match that stays is ahead of the one that was dropped.
     prove every listed in kept { is_worse(had[0], listed) }
     prove is_worse(had[0], offered)
     prove every listed in has { is_worse(had[0], listed) }
@@ -32,9 +31,4 @@ proof fn admitting(had: [Match], kept: [Match], offered: Match, has: [Match], ro
 
   prove are_distinct(kept)
   prove are_distinct(kept + [offered])
-  shuffling(kept + [offered], has)
-}
-
-proof fn shuffling(matches: [Match], shuffled: [Match]) {
-  claim if are_distinct(matches) and is_permutation(shuffled, matches) { are_distinct(shuffled) }
 }
