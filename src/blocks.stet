@@ -70,6 +70,15 @@ pub fn open(folder: Path, access: Access) -> BlockFile {
 
   claim before read_journal { io.lock returned _ }
 
+  // It changes no file.
+  claim never uses files except [
+    files.read,
+    io.make_folders,
+    io.open_to_write,
+    io.lock,
+    io.File.lock,
+  ]
+
   if access is :create { io.make_folders(folder) }
   lock = wait_for_turn(folder, access)
   file = open_file(folder, access)

@@ -52,6 +52,9 @@ data BadInput { message: Text }
 data Outcome { lines: List<Text>, exit_code: u8 = 0 }
 
 fn main() -> u8 {
+  // Only a commit writes to a register, so its claims cover every write.
+  claim never uses files except [files.read, blocks.open, blocks.BlockFile.commit]
+
   options = cli.read<Options>("spellings") catch e { return cli.report(e) }
   outcome = run(options.command) catch e {
     return match e {
