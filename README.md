@@ -22,14 +22,16 @@ Build it with `stet build -o tmp/spellings`, and put tmp/spellings on your PATH.
 | Command | What it does |
 |-|-|
 | `init FOLDER` | Starts an empty register. `--page-entries N` sets how many entries fill a page, from 3 to 256, and the default is 64 |
-| `add FOLDER NAME...` | Puts names on file. `--from FILE` reads one from each line, and `-` is standard input |
+| `add FOLDER NAME...` | Puts names on file. `--from FILE` reads one from each line, and can be repeated. `-` is standard input |
 | `remove FOLDER NAME...` | Takes names off file. It has `--from` too |
 | `find FOLDER NAME` | Shows the closest 5 names, or `-n N` of them, each after its number of edits. Ties are in order of their letters |
 | `list FOLDER` | Shows every name |
 | `tree FOLDER` | Shows each representative in brackets, with its radius, above what it represents |
 | `check FOLDER` | Reads every page, and checks every recorded distance |
 
-It exits with 1 if a name to remove wasn't on file, with 2 for a bad request, and with 3 if the register is damaged or can't be read or written. Several typists can use one folder at once, and wait for their turns. To back a register up, copy the whole folder while nobody is changing it.
+It exits with 1 if a name to remove wasn't on file, with 2 for a bad request, and with 3 if the register is damaged or can't be read or written. If only its output can't be written, it exits with 101, and any change has been made.
+
+Several typists on one machine can use a folder at once, and wait for their turns. Turns may not be kept between machines that share a folder over a network. To back a register up, copy the whole folder while nobody is changing it. To restore one, replace the whole folder while nobody is using it.
 
 ## How it works
 The register is an M-tree. Each page has a representative, and a radius, which is the greatest number of edits from that to a name beneath it. A new name goes under the closest representative, and a full page splits around two of its own entries. If a query is 7 edits from a representative whose radius is 2, no name beneath it is closer than 5, so a search that has enough closer names never reads that page.
@@ -38,7 +40,7 @@ The file `pages` holds the tree, in blocks with checksums. It ends with a ledger
 
 In src/, blocks, records and pager store the pages, tree and split change them, search and shortlist answer a query, and model says what the claims mean by sound.
 
-With 650,000 made-up names, the register took 29 MB and 35 s to load. One `find` then took 0.1 s and compared 13% of the names, and one `add` or `remove` took 0.05 s. Asking for 100,000 matches took 10 s.
+With 650,000 made-up names, the register took 29 MB and 35 s to load. One `find` then took 0.1 s and compared 13% of the names, and one `add` or `remove` took 0.05 s. Asking for every name as a match took 0.7 s.
 
 ## What's proved
 A register is *sound* if every recorded distance is true, every radius is exact, no page or name is in the tree twice, and the count of names is right.
@@ -50,8 +52,8 @@ A register is *sound* if every recorded distance is true, every radius is exact,
 - In a sound register, a search returns exactly the closest names, with the right edits and with ties in order of their letters. So no skipped branch could have helped. A listing has every name once, in order.
 - A search reports as many comparisons and pages as it really made and read.
 - Dividing a full page's entries in two loses and repeats none, and each half's representative is one of its own entries.
-- The journal that a commit saves has every block that its change wrote. `pages` is only written after that, and only with the journal's blocks, each in its place. The journal is only removed once all of them are written and synced. `init` needs no journal, since it saves a whole new file.
-- Only a register that's opened to read asks for a shared lock.
+- `pages` is only written once a journal is saved with every block that the change wrote. It's only written with those blocks, each in its place, and the journal stays until all of them are on the disk. `init` needs no journal, since it saves a whole new file.
+- A command takes its turn before it reads the register, and only readers share a turn. That the turn lasts until the command is done is only tested.
 
 The proofs about the tree stop at the file. They assume that a page reads back as it was put, and that a new page gets an address that isn't in use. They're also only about work that finishes, and don't say that it will.
 
@@ -59,12 +61,17 @@ The proofs about the tree stop at the file. They assume that a page reads back a
 - Those two assumptions, on generated changes with commits between them.
 - That adding, removing and searching do finish, that `check` passes a sound register, that no page is overfull and that no block is lost. Generated changes are compared with a plain list, and audited after each step.
 - That a kill, a power cut or a failing disk leaves all of a change or none, and that typists who act at once take turns, even at `init`. Both are simulated at each file operation, and test/large.py tries real kills and real typists.
-- That a search does skip most of a large register.
+- That a change only waits for the searches that had begun, however many more come.
+- That a search does skip most of a large register, and is quick however many matches are asked for.
 - Turning typed text into letters, the layout of the files, and all that's printed.
 
 ## What's checked as it runs
-Each block of the tree is checked against its checksum and the ledger when it's read, the ledger against the header, and a journal against the pages beside it. A command that meets damage exits with 3 and gives no answer. Only `check` reads every block. Tests try blocks that were changed, moved or replaced by older versions, a file that was cut short or to nothing, and a journal from another time.
+Each block of the tree is checked against its checksum and the ledger when it's read, the ledger against the header, and a journal against the pages beside it. A command that meets damage exits with 3 and gives no answer. Only `check` reads every block. A change also exits with 3, and saves nothing, if `pages` was replaced while it was being worked out. Tests try blocks that were changed, moved or replaced by older versions, a file that was cut short or to nothing, and a journal from another time or another register.
 
-These checks can't notice that a whole register was replaced by an older copy of itself, or that a journal was deleted before any of it had been copied. A folder that has lost both of its files just has no register.
+These checks can't notice:
+- A whole register that was replaced by an older copy of itself. A folder that has lost both of its files just has no register.
+- A journal that was deleted before any of it had been copied.
+- The wrong journal, if the header of `pages` is damaged too, since a power cut can leave it so.
+- A restore that comes in the moment when a change is being saved.
 
 A register from before there were ledgers gets one at its next `add` or `remove`, after which earlier builds can't read it. Until then, each command first does the work of `check`, which misses an older block if the tree is still sound with it.
