@@ -332,3 +332,62 @@ test "however a batch is given, each of its names is answered or it's refused" w
     expect outcome.exit_code == 2 or outcome.stdout.lines().size == first.1 + second.1
   })
 }
+
+// A build that took invisible characters for letters, and names of any length, made this.
+const legacy_pages: [u8] = embed "golden/legacy-names.pages"
+
+const legacy_listing: List<Text> = [
+  "a".repeat(101),
+  "Deo\u{ad}garh",
+  "Kotla",
+  "Kot\u{200c}la",
+  "Puri",
+  "Rampur",
+  "Rampur\u{200b}",
+  "लक्ष्\u{200d}मीपुर",
+  "\u{200b}",
+  "\u{feff}",
+  "\u{feff}Puri",
+]
+
+fn with_legacy_register(scene: fn()) {
+  scenarios.run(main, autostart: false, () => {
+    scenarios.write_file("r/pages", legacy_pages)
+    scene()
+  })
+}
+
+fn listing() -> List<Text> { run_command("list r").stdout.lines().map(line => "{line}") }
+
+test "legacy names keep their spellings and their letters" with scenarios {
+  with_legacy_register(() => {
+    expect run_command("check r").stdout.starts_with("sound: 11 names")
+    expect listing() == legacy_listing
+    expect run_command("find r Rampur").stdout.starts_with("0\tRampur\n1\tRampur\u{200b}\n")
+  })
+}
+
+test "removing a name as it's listed takes off that one, and no look-alike" with scenarios {
+  spelling = legacy_listing[each(0..legacy_listing.size)]
+  with_legacy_register(() => {
+    expect run_command("remove r '{spelling}'") == CommandResult { stdout: "removed: {spelling}\n" }
+    expect listing() == legacy_listing.filter(other => other != spelling)
+    expect run_command("check r").stdout.starts_with("sound: 10 names")
+  })
+}
+
+test "a legacy name that's in a batch twice doesn't take its look-alike with it" with scenarios {
+  with_legacy_register(() => {
+    expect run_command("remove r Kot\u{200c}la Kot\u{200c}la") == CommandResult {
+      exit_code: 1,
+      stdout: "removed: Kot\u{200c}la\nnot on file: Kot\u{200c}la\n",
+    }
+  })
+}
+
+test "a legacy spelling isn't put on file a second time" with scenarios {
+  with_legacy_register(() => {
+    expect run_command("add r लक्ष्\u{200d}मीपुर Agra Kot\u{200c}la").stdout
+      == "already on file: लक्ष्\u{200d}मीपुर\nadded: Agra\nalready on file: Kot\u{200c}la\n"
+  })
+}
