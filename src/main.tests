@@ -18,6 +18,10 @@ fn read_pages() -> List<u8> {
   scenarios.read_file_bytes("r/pages") else panic("the register was just made")
 }
 
+fn printing(lines: [Text], exit_code: u8 = 0) -> CommandResult {
+  CommandResult { exit_code, stdout: lines.map(line => "{line}\n").join("") }
+}
+
 fn refusal(exit_code: u8, message: Str) -> CommandResult {
   CommandResult { exit_code, stderr: "spellings: {message}\n" }
 }
@@ -389,5 +393,43 @@ test "a legacy spelling isn't put on file a second time" with scenarios {
   with_legacy_register(() => {
     expect run_command("add r लक्ष्\u{200d}मीपुर Agra Kot\u{200c}la").stdout
       == "already on file: लक्ष्\u{200d}मीपुर\nadded: Agra\nalready on file: Kot\u{200c}la\n"
+  })
+}
+
+test "a name that's pasted with invisible characters is the same name" with scenarios {
+  pasted = "Rampur\nRampur\u{200b}\n\u{200e}Ram\u{ad}pur\n\u{200b}\n"
+    + "Rampur \u{200b} Kalan\nDeo\u{feff}garh\n"
+
+  joined = "लक्ष्\u{200d}मीपुर"
+  scenarios.run(main, autostart: false, files: [("pasted.txt", pasted)], () => {
+    expect run_command("init r") == CommandResult {}
+    expect run_command("add r --from pasted.txt") == printing([
+      "added: Rampur",
+      "already on file: Rampur",
+      "already on file: Rampur",
+      "added: Rampur Kalan",
+      "added: Deogarh",
+    ])
+
+    expect run_command("add r {joined} लक्ष्मीपुर Ra\u{200b}\u{304}mpur Ram\u{200c}pur") == printing([
+      "added: {joined}",
+      "already on file: {joined}",
+      "added: Rāmpur",
+      "already on file: Rampur",
+    ])
+
+    expect run_command("find r \u{200f}Ram\u{200d}pur\u{2060}") == printing([
+      "0\tRampur",
+      "1\tRāmpur",
+      "6\tDeogarh",
+      "6\tRampur Kalan",
+      "10\t{joined}",
+      "5 comparisons, 1 page read, 5 names on file",
+    ])
+
+    expect run_command("add r Agra '\u{200b} \u{200d}'") == refusal(2, "name 2 is blank")
+    expect run_command("find r \u{200d}") == refusal(2, "the name is blank")
+    expect run_command("remove r Ram\u{200b}pur लक्ष्मीपुर Ag\u{ad}ra")
+      == printing(["removed: Rampur", "removed: {joined}", "not on file: Agra"], exit_code: 1)
   })
 }
