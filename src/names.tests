@@ -1,3 +1,5 @@
+import random
+
 test "capitals, spacing and the way that a mark was typed don't make a new name" {
   expect parse("  Sawai \t MADHOPUR\u{a0}")
     == Name { spelling: "Sawai MADHOPUR", letters: "sawai madhopur".char_list() }
@@ -33,5 +35,44 @@ test "inside a name, a tab is a space, and every other control or line break is 
     } else {
       expect parse("a{c}b").spelling == unicode.nfc("a{c}b")
     }
+  }
+}
+
+// All that decides which name was typed, or why it's refused.
+type Reading = letters(List<Char>) | refused(Problem)
+
+fn reading(typed: Str) -> Reading {
+  name = parse(typed) catch problem { return :refused(problem) }
+  :letters(name.letters)
+}
+
+test "no invisible character is a letter, and only the joiners stay in a spelling" {
+  for code in 0..=0x10ffff {
+    c = Char.of(u32(code)) else continue
+    if not unicode.is_default_ignorable(c) { continue }
+    typed = "{c} Ra{c}\u{304}m {c} pur{c}"
+    spelling = if code is 0x200c | 0x200d { typed } else { "Rām pur" }
+    expect parse(typed) == Name { spelling, letters: "rām pur".char_list() }
+    expect parse("{c} {c}") fails :blank
+  }
+}
+
+// These are tidied, composed, reordered, folded or refused, depending on their neighbours.
+const touchy = "aAßΣन\u{93c}\u{94d}\u{304}\u{323}\u{345}\u{9c7}\u{9be}\u{1100}\u{1161}  \t\r\u{1b}"
+const unseen = "\u{ad}\u{34f}\u{1160}\u{200b}\u{200c}\u{200d}\u{200e}\u{fe0f}\u{feff}\u{e0041}"
+
+test "invisible characters, wherever they're put, don't change how a name is read" (seed: u32) {
+  var rng = random.new(seed)
+  (visible, invisible) = (touchy.char_list(), unseen.char_list())
+  for _ in 0..50 {
+    var typed = List.filled_by(rng.below(7), _ => visible[rng.below(visible.size)])
+    plain = reading(Text.from_chars(typed))
+    for _ in 0..4 {
+      typed.insert(rng.below(typed.size + 1), invisible[rng.below(invisible.size)])
+      expect reading(Text.from_chars(typed)) == plain
+    }
+
+    name = parse(Text.from_chars(typed)) catch _ { continue }
+    expect parse(name.spelling) == name
   }
 }
