@@ -5,9 +5,10 @@ import io
 import system
 import ./audit
 import ./blocks
-import ./names { Name }
+import ./names { Name, Problem }
 import ./outline
 import ./pager { Pager }
+import ./removal
 import ./search
 import ./shortlist
 import ./tree
@@ -82,9 +83,11 @@ fn run(command: Command) -> Outcome {
       commit(pager.create(folder.path(), options.page_entries))
       Outcome { lines: [] }
     }
-    :add(folder, batch) => add(folder.path(), read_batch(batch))
-    :remove(folder, batch) => remove(folder.path(), read_batch(batch))
-    :find(folder, name, options) => find(folder.path(), parse_name(name, "the name"), options.count)
+    :add(folder, batch) => add(folder.path(), read_batch(batch, names.parse, names.parse))
+    :remove(folder, batch) =>
+      remove(folder.path(), read_batch(batch, removal.parse_argument, removal.parse_line))
+    :find(folder, name, options) =>
+      find(folder.path(), read_argument(name, "the name", names.parse), options.count)
     :list(folder) => list(folder.path())
     :tree(folder) => Outcome { lines: outline.lines(vetted(pager.open_to_read(folder.path()))) }
     :check(folder) => check(folder.path())
@@ -104,8 +107,9 @@ fn add(folder: Path, batch: [Name]) -> Outcome {
   Outcome { lines }
 }
 
-fn remove(folder: Path, batch: [Name]) -> Outcome {
+fn remove(folder: Path, requests: [removal.Request]) -> Outcome {
   var register = vetted(pager.open_to_change(folder)), outcome = Outcome { lines: [] }
+  batch = removal.names_meant(register, requests)
   for at, removed in tree.remove(edit register, batch) {
     if removed is some(spelling) {
       outcome.lines.push("removed: {spelling}")
@@ -154,23 +158,30 @@ fn commit(take register: Pager) {
 }
 
 // One bad name refuses the whole batch.
-fn read_batch(batch: Batch) -> List<Name> {
-  var found = List<Name>()
-  for at, typed in batch.names { found.push(parse_name(typed, "name {at + 1}")) }
+fn read_batch<T: Owned>(
+  batch: Batch,
+  parse_argument: fn([u8]) -> T fails Problem,
+  parse_line: fn([u8]) -> T fails Problem,
+) -> List<T> {
+  var found = List<T>()
+  for at, typed in batch.names {
+    found.push(read_argument(typed, "name {at + 1}", parse_argument))
+  }
+
   for at, file in batch.from {
     label = if batch.from.size == 1 { "line" } else { "list {at + 1}, line" }
-    found.append(read_list(file.path(), label))
+    found.append(read_list(file.path(), label, parse_line))
   }
 
   found
 }
 
 // Blank lines are skipped.
-fn read_list(path: Path?, label: Str) -> List<Name> {
-  var found = List<Name>(), line_number = 0
+fn read_list<T: Owned>(path: Path?, label: Str, parse: fn([u8]) -> T fails Problem) -> List<T> {
+  var found = List<T>(), line_number = 0
   io.reader_or_stdin(path).each_line(line => {
     line_number += 1
-    name = names.parse(without_marks(line)) catch problem {
+    name = parse(without_marks(line)) catch problem {
       if problem is :blank { return }
       fail BadInput { message: "{label} {line_number} {problem.message}" }
     }
@@ -190,7 +201,7 @@ fn without_marks(line: [u8]) -> [u8] {
   rest
 }
 
-fn parse_name(argument: Str, label: Str) -> Name {
+fn read_argument<T: Owned>(argument: Str, label: Str, parse: fn([u8]) -> T fails Problem) -> T {
   typed = system.raw_name_bytes(argument)
-  names.parse(typed) catch problem { fail BadInput { message: "{label} {problem.message}" } }
+  parse(typed) catch problem { fail BadInput { message: "{label} {problem.message}" } }
 }

@@ -433,3 +433,27 @@ test "a name that's pasted with invisible characters is the same name" with scen
       == printing(["removed: Rampur", "removed: {joined}", "not on file: Agra"], exit_code: 1)
   })
 }
+
+test "a blank name that isn't on file is skipped in a list, and remove doesn't refuse it"
+    with scenarios {
+  with_legacy_register(() => {
+    expect run_command("remove r --from -", input: "\u{2060}\n\u{200b}\n \n")
+      == printing(["removed: \u{200b}"])
+
+    expect run_command("remove r \u{200b} Puri")
+      == printing(["not on file: ", "removed: Puri"], exit_code: 1)
+
+    expect run_command("remove r Rampur ' '") == refusal(2, "name 2 is blank")
+  })
+}
+
+test "any spelling but a legacy name's own is read by its visible letters" with scenarios {
+  with_legacy_register(() => {
+    expect run_command("remove r Ram\u{200b}pur KOT\u{200c}LA Deogarh")
+      == printing(["removed: Rampur", "removed: Kotla", "not on file: Deogarh"], exit_code: 1)
+
+    // The first would be kept with a legacy name's spelling, and the second wouldn't.
+    expect run_command("add r Kot\u{200c}la\u{200b} Deo\u{ad}garh")
+      == printing(["already on file: Kot\u{200c}la", "added: Deogarh"])
+  })
+}

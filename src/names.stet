@@ -12,14 +12,47 @@ pub table Problem   | message: Str {
   control_character | "has a control character"
 }
 
-// Reads a name as it was typed, with one space between its words.
+pub fn Name.is_blank(self) -> Bool { @letters.is_empty() }
+
+// Reads a name to add or to find.
 pub fn parse(typed: [u8]) -> Name {
-  text = typed.utf8() else fail Problem.not_utf8
-  if unicode.trim(text).chars.any(is_line_break) { fail Problem.line_break }
-  spelling = unicode.nfc(unicode.words(text).join(" "))
-  if spelling.is_empty() { fail Problem.blank }
-  if spelling.chars.any(is_control) { fail Problem.control_character }
+  name = of_any_length(decode(typed))
+  if name.is_blank() { fail Problem.blank }
+  name
+}
+
+pub fn decode(typed: [u8]) -> Str { typed.utf8() else fail Problem.not_utf8 }
+
+// Only the visible characters decide the letters, and whether the name is refused.
+pub fn of_any_length(text: Str) -> Name {
+  letters = letters_of(without(text, unicode.is_default_ignorable))
+  Name { spelling: tidy(without(text, is_dropped_from_spelling)), letters }
+}
+
+// Earlier builds took invisible characters for letters. If the spelling has any, this is the name
+// that they would have put on file.
+pub fn legacy_form(spelling: Str) -> Name? {
+  if not spelling.chars.any(unicode.is_default_ignorable) { return none }
   Name { spelling, letters: unicode.name_key(spelling).char_list() }
+}
+
+fn letters_of(visible: Str) -> List<Char> {
+  if unicode.trim(visible).chars.any(is_line_break) { fail Problem.line_break }
+  tidied = tidy(visible)
+  if tidied.chars.any(is_control) { fail Problem.control_character }
+  unicode.name_key(tidied).char_list()
+}
+
+// Composes the text, with one space between its words.
+pub fn tidy(text: Str) -> Text { unicode.nfc(unicode.words(text).join(" ")) }
+
+fn without(text: Str, is_dropped: fn(Char) -> Bool) -> Text {
+  Text.from_chars(text.char_list().filter(c => not is_dropped(c)))
+}
+
+// The two joiners stay, since they can change how a word is drawn.
+fn is_dropped_from_spelling(c: Char) -> Bool {
+  unicode.is_default_ignorable(c) and c is not '\u{200c}' | '\u{200d}'
 }
 
 fn is_line_break(c: Char) -> Bool { c is '\n'..='\r' | '\u{85}' | '\u{2028}' | '\u{2029}' }

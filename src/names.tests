@@ -8,9 +8,9 @@ test "capitals, spacing and the way that a mark was typed don't make a new name"
   expect parse("\u{95e}तेहपुर") == parse("फ\u{93c}तेहपुर")
 }
 
-test "a vowel sign is a letter, and a joiner is kept" {
+test "a vowel sign is a letter, and a joiner isn't" {
   expect parse("रामपुर").letters.size == 6 and parse("Ra\u{304}mpur").letters.size == 6
-  expect parse("कर्\u{200d}हाड").letters != parse("कर्हाड").letters
+  expect parse("कर्\u{200d}हाड").letters == parse("कर्हाड").letters
 }
 
 test "what can't be printed as a name is refused" {
@@ -32,6 +32,8 @@ test "inside a name, a tab is a space, and every other control or line break is 
       expect parse("a{c}b").spelling == "a b"
     } else if kind is :control | :line_separator | :paragraph_separator {
       expect parse("a{c}b") fails Problem(_)
+    } else if unicode.is_default_ignorable(c) and code is not 0x200c | 0x200d {
+      expect parse("a{c}b").spelling == "ab"
     } else {
       expect parse("a{c}b").spelling == unicode.nfc("a{c}b")
     }

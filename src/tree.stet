@@ -18,6 +18,8 @@ pub fn add(edit register: Pager, batch: [Name]) -> List<Text?> {
       and are_added(had, batch, result, register.on_file())
   }
 
+  // A legacy name with a joiner can have the very spelling of a new name, but not its letters.
+  legacy = on_file_among(register, batch.filter_map(name => names.legacy_form(name.spelling)))
   var on_file = Spellings(), earlier = List<Text?>()
   wanted = letters_of(batch)
   look_up(register, register.summary.root, wanted, edit on_file)
@@ -32,6 +34,11 @@ pub fn add(edit register: Pager, batch: [Name]) -> List<Text?> {
       are_added(had, batch, earlier, register.on_file())
     }
 
+    if names.legacy_form(name.spelling) is some(form) and legacy.has(form) {
+      earlier.push(form.spelling)
+      continue
+    }
+
     earlier.push(copy on_file.get(name.letters))
     if on_file.has(name.letters) { continue }
     spec before = register.on_file()
@@ -44,12 +51,15 @@ pub fn add(edit register: Pager, batch: [Name]) -> List<Text?> {
 }
 
 // The register `has` what it `had` and the names that are reported as added, and no others. Each
-// spelling that's reported in place of one is on file.
+// spelling that's reported in place of one is on file, and has that one's letters or is its own.
 pub spec fn are_added(had: [Name], batch: [Name], earlier: [Text?], has: [Name]) -> Bool {
   earlier.size <= batch.size
     and is_permutation(has, had + reported_as_added(batch, earlier))
     and every at, found in earlier {
-      if found is some(spelling) { has.has(Name { ..batch[at], spelling }) }
+      if found is some(spelling) {
+        has.has(Name { ..batch[at], spelling })
+          or (spelling == batch[at].spelling and any name in had { name.spelling == spelling })
+      }
     }
 }
 
@@ -120,6 +130,19 @@ fn spellings_removed(batch: [Name], removed: [Name]) -> List<Text?> {
   }
 
   report
+}
+
+// Those of the names that are on file with just that spelling.
+pub fn on_file_among(register: Pager, sought: [Name]) -> Set<Name> {
+  claim if succeeds and register.is_sound() and file_is_faithful() {
+    every name: Name {
+      result.has(name) == (sought.has(name) and register.on_file().has(name))
+    }
+  }
+
+  var found = Spellings()
+  look_up(register, register.summary.root, letters_of(sought), edit found)
+  Set.of(sought.filter(name => found.get(name.letters) == name.spelling))
 }
 
 // Every name on file, in order of its letters.

@@ -1,0 +1,40 @@
+// Works out which names a typist means to remove. A legacy name that's given just as it's listed
+// comes before the look-alike that has its visible letters.
+import ./names { Name, Problem }
+import ./pager { Pager }
+import ./tree
+
+// It means the first legacy form that's on file, or else the usual name.
+pub data Request { legacy_forms: List<Name>, usual: Name? }
+
+pub fn parse_argument(typed: [u8]) -> Request {
+  text = names.decode(typed)
+  usual = names.of_any_length(text)
+  if names.legacy_form(names.tidy(text)) is some(form) {
+    return Request { legacy_forms: [form], usual }
+  }
+
+  if usual.is_blank() { fail Problem.blank }
+  Request { legacy_forms: [], usual }
+}
+
+// A blank line means nothing, unless it's on file.
+pub fn parse_line(typed: [u8]) -> Request {
+  var request = parse_argument(typed)
+  if request.usual is some(name) and name.is_blank() { request.usual = none }
+  request
+}
+
+// They're all settled before any is removed, so a repeated request can't reach a look-alike.
+pub fn names_meant(register: Pager, requests: [Request]) -> List<Name> {
+  legacy = tree.on_file_among(register, requests.flat_map(request => request.legacy_forms))
+  requests.filter_map(request => request.name_meant(legacy))
+}
+
+fn Request.name_meant(self, legacy: Set<Name>) -> Name? {
+  for form in @legacy_forms {
+    if legacy.has(form) { return form }
+  }
+
+  @usual
+}
