@@ -29,6 +29,14 @@ pub fn of_any_length(text: Str) -> Name {
   Name { spelling: tidy(without(text, is_dropped_from_spelling)), letters }
 }
 
+// If two texts differ only in invisible characters, both are refused or both have the same letters.
+pub proof fn invisible_characters_are_ignored(a: Str, b: Str) {
+  require a.char_list().filter(c => not unicode.is_default_ignorable(c))
+    == b.char_list().filter(c => not unicode.is_default_ignorable(c))
+
+  claim (some(parse(a).letters) catch _ { none }) == (some(parse(b).letters) catch _ { none })
+}
+
 // Earlier builds took invisible characters for letters. If the spelling has any, this is the name
 // that they would have put on file.
 pub fn legacy_form(spelling: Str) -> Name? {

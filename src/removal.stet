@@ -1,7 +1,7 @@
 // Works out which names a typist means to remove. A legacy name that's given just as it's listed
 // comes before the look-alike that has its visible letters.
 import ./names { Name, Problem }
-import ./pager { Pager }
+import ./pager { Pager, file_is_faithful }
 import ./tree
 
 // It means the first legacy form that's on file, or else the usual name.
@@ -27,14 +27,29 @@ pub fn parse_line(typed: [u8]) -> Request {
 
 // They're all settled before any is removed, so a repeated request can't reach a look-alike.
 pub fn names_meant(register: Pager, requests: [Request]) -> List<Name> {
+  // A request for a legacy name that's on file never reaches its look-alike.
+  claim if succeeds and register.is_sound() and file_is_faithful() {
+    every name in result {
+      any request in requests { request.may_mean(name, register.on_file()) }
+    }
+  }
+
   legacy = tree.on_file_among(register, requests.flat_map(request => request.legacy_forms))
   requests.filter_map(request => request.name_meant(legacy))
 }
 
 fn Request.name_meant(self, legacy: Set<Name>) -> Name? {
-  for form in @legacy_forms {
-    if legacy.has(form) { return form }
+  if @legacy_forms.find_where(form => legacy.has(form)) is some(at) {
+    @legacy_forms[at]
+  } else {
+    @usual
   }
+}
 
-  @usual
+spec fn Request.may_mean(self, name: Name, on_file: [Name]) -> Bool {
+  if any form in @legacy_forms { on_file.has(form) } {
+    @legacy_forms.has(name) and on_file.has(name)
+  } else {
+    @usual == name
+  }
 }

@@ -18,6 +18,13 @@ pub fn add(edit register: Pager, batch: [Name]) -> List<Text?> {
       and are_added(had, batch, result, register.on_file())
   }
 
+  // No legacy name gets a second copy of its spelling.
+  claim if succeeds and was_sound and file_is_faithful() {
+    every at, found in result {
+      if names.legacy_form(batch[at].spelling) is some(form) and had.has(form) { found is not none }
+    }
+  }
+
   // A legacy name with a joiner can have the very spelling of a new name, but not its letters.
   legacy = on_file_among(register, batch.filter_map(name => names.legacy_form(name.spelling)))
   var on_file = Spellings(), earlier = List<Text?>()
@@ -32,6 +39,14 @@ pub fn add(edit register: Pager, batch: [Name]) -> List<Text?> {
 
     invariant if was_sound and file_is_faithful() {
       are_added(had, batch, earlier, register.on_file())
+    }
+
+    invariant if was_sound and file_is_faithful() {
+      every done, found in earlier {
+        if names.legacy_form(batch[done].spelling) is some(form) and had.has(form) {
+          found is not none
+        }
+      }
     }
 
     if names.legacy_form(name.spelling) is some(form) and legacy.has(form) {
