@@ -457,3 +457,10 @@ test "any spelling but a legacy name's own is read by its visible letters" with 
       == printing(["already on file: Kot\u{200c}la", "added: Deogarh"])
   })
 }
+
+test "a listed name's own byte-order mark doesn't get its look-alike removed" with scenarios {
+  with_legacy_register(() => {
+    expect run_command("remove r --from -", input: "\u{feff}Puri\n\u{feff}\n")
+      == printing(["removed: \u{feff}Puri", "removed: \u{feff}"])
+  })
+}
