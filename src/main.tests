@@ -464,3 +464,16 @@ test "a listed name's own byte-order mark doesn't get its look-alike removed" wi
       == printing(["removed: \u{feff}Puri", "removed: \u{feff}"])
   })
 }
+
+test "any line of a listing removes just its own name, however the list was saved" with scenarios {
+  spelling = legacy_listing[each(0..legacy_listing.size)]
+  saved = as_saved([spelling])
+  input = each("", "\n") + saved
+
+  // With a file's mark in front, Puri is exactly another line of the listing.
+  meant = if saved.trim() == "\u{feff}Puri" { "\u{feff}Puri" } else { spelling }
+  with_legacy_register(() => {
+    expect run_command("remove r --from -", input: input) == printing(["removed: {meant}"])
+    expect listing() == legacy_listing.filter(other => other != meant)
+  })
+}
