@@ -170,35 +170,28 @@ fn read_batch<T: Owned>(
 
   for at, file in batch.from {
     label = if batch.from.size == 1 { "line" } else { "list {at + 1}, line" }
-    found.append(read_list(file.path(), label, parse_line))
+    found.append(read_list(file.path(), label, parse_line)) catch io.Error(failure) {
+      fail BadInput { message: "{failure}" }
+    }
   }
 
   found
 }
 
-// Blank lines are skipped.
+// Blank lines are skipped. `each_line` would drop a byte-order mark that may belong to a name.
 fn read_list<T: Owned>(path: Path?, label: Str, parse: fn([u8]) -> T fails Problem) -> List<T> {
-  var found = List<T>(), line_number = 0
-  io.reader_or_stdin(path).each_line(line => {
+  var found = List<T>(), line_number = 0, input = io.reader_or_stdin(path)
+  while input.read_until('\n') is some(line) {
     line_number += 1
-    name = parse(without_marks(line)) catch problem {
-      if problem is :blank { return }
+    parsed = parse(line) catch problem {
+      if problem is :blank { continue }
       fail BadInput { message: "{label} {line_number} {problem.message}" }
     }
 
-    found.push(name)
-  }) catch io.Error(failure) {
-    fail BadInput { message: "{failure}" }
+    found.push(parsed)
   }
 
   found
-}
-
-// If several lists were joined, each may have begun with a byte-order mark.
-fn without_marks(line: [u8]) -> [u8] {
-  var rest = line
-  while rest.strip_prefix("\u{feff}") is some(after) { rest = after }
-  rest
 }
 
 fn read_argument<T: Owned>(argument: Str, label: Str, parse: fn([u8]) -> T fails Problem) -> T {

@@ -7,22 +7,38 @@ import ./tree
 // It means the first legacy form that's on file, or else the usual name.
 pub data Request { legacy_forms: List<Name>, usual: Name? }
 
+const byte_order_mark = "\u{feff}"
+
 pub fn parse_argument(typed: [u8]) -> Request {
   text = names.decode(typed)
-  usual = names.of_any_length(text)
-  if names.legacy_form(names.tidy(text)) is some(form) {
-    return Request { legacy_forms: [form], usual }
-  }
-
-  if usual.is_blank() { fail Problem.blank }
-  Request { legacy_forms: [], usual }
+  (usual, legacy_forms) = (names.of_any_length(text), legacy_forms_of([text]))
+  if usual.is_blank() and legacy_forms.is_empty() { fail Problem.blank }
+  Request { legacy_forms, usual }
 }
 
 // A blank line means nothing, unless it's on file.
 pub fn parse_line(typed: [u8]) -> Request {
-  var request = parse_argument(typed)
-  if request.usual is some(name) and name.is_blank() { request.usual = none }
-  request
+  line = names.decode(typed)
+  name = names.of_any_length(line)
+
+  // Marks at the start may be the name's own, the file's, or those of several lists that were
+  // joined.
+  var readings: List<Str> = [line, line.trim_prefix(byte_order_mark), without_marks(line)]
+  readings.dedup()
+  Request {
+    legacy_forms: legacy_forms_of(readings),
+    usual: if name.is_blank() { none } else { name },
+  }
+}
+
+fn legacy_forms_of(readings: [Str]) -> List<Name> {
+  readings.filter_map(text => names.legacy_form(names.tidy(text)))
+}
+
+fn without_marks(line: Str) -> Str {
+  var rest = line
+  while rest.strip_prefix(byte_order_mark) is some(after) { rest = after }
+  rest
 }
 
 // They're all settled before any is removed, so a repeated request can't reach a look-alike.
