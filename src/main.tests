@@ -477,3 +477,21 @@ test "any line of a listing removes just its own name, however the list was save
     expect listing() == legacy_listing.filter(other => other != meant)
   })
 }
+
+test "a name of more than 100 letters refuses its batch" with scenarios {
+  (first, second) = ("a".repeat(50), "b".repeat(49))
+  (longest, overlong) = ("{first} {second}", "{first} {second}b")
+  with_register(() => {
+    before = read_pages()
+    expect run_command("add r --from -", input: "Agra\n{overlong}\n")
+      == refusal(2, "line 2 has more than 100 letters")
+
+    expect run_command("add r Agra '{overlong}'") == refusal(2, "name 2 has more than 100 letters")
+    expect run_command("find r '{overlong}'") == refusal(2, "the name has more than 100 letters")
+    expect read_pages() == before
+
+    expect run_command("add r '{first}  \u{200b}{second}'") == printing(["added: {longest}"])
+    expect run_command("remove r Rampur '{overlong}'")
+      == printing(["removed: Rampur", "not on file: {overlong}"], exit_code: 1)
+  })
+}
