@@ -52,6 +52,12 @@ const exit_register_failed: u8 = 3
 data BadInput { message: Text }
 data Outcome { lines: List<Text>, exit_code: u8 = 0 }
 
+// Whichever command does it, a name that goes on file has from 1 to 100 letters.
+claim before tree.insert(_, name) { 1 <= name.letters.size <= 100 }
+
+// The same goes for a name that's searched for.
+claim before search.closest(_, query, _) { 1 <= query.size <= 100 }
+
 fn main() -> u8 {
   // Only a commit writes to a register, so its claims cover every write.
   claim never uses files except [files.read, blocks.open, blocks.BlockFile.commit]

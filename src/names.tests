@@ -78,3 +78,11 @@ test "invisible characters, wherever they're put, don't change how a name is rea
     expect parse(name.spelling) == name
   }
 }
+
+test "the limit counts letters as edits do, however they were typed" {
+  letter = each("a", "र", "𑀓", "a\u{304}", "a\u{200d}\u{304}", "\u{200b}a\u{200c}")
+  pair = each("bb", " \t b", " \u{200d} b", "ß", "\u{95e}")
+  longest = " {letter.repeat(98)}{pair}"
+  expect parse("{longest} ").letters.size == 100
+  expect reading("{longest}c") is :refused(_)
+}
