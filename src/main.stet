@@ -5,7 +5,7 @@ import io
 import system
 import ./audit
 import ./blocks
-import ./names { Name, Problem }
+import ./names { Problem, ValidName }
 import ./outline
 import ./pager { Pager }
 import ./removal
@@ -100,7 +100,7 @@ fn run(command: Command) -> Outcome {
   }
 }
 
-fn add(folder: Path, batch: [Name]) -> Outcome {
+fn add(folder: Path, batch: [ValidName]) -> Outcome {
   var register = vetted(pager.open_to_change(folder)), lines = List<Text>()
   for at, earlier in tree.add(edit register, batch) {
     lines.push(match earlier {
@@ -129,7 +129,7 @@ fn remove(folder: Path, requests: [removal.Request]) -> Outcome {
   outcome
 }
 
-fn find(folder: Path, name: Name, count: shortlist.Count) -> Outcome {
+fn find(folder: Path, name: ValidName, count: shortlist.Count) -> Outcome {
   register = vetted(pager.open_to_read(folder))
   answer = search.closest(register, name.letters, count)
   var lines = answer.matches.map(found => "{found.edits}\t{found.name.spelling}")

@@ -126,9 +126,10 @@ fn with_full_register(scene: fn()) {
   })
 }
 
+// The long name's joiners make its page take a second block.
 table Change     | arguments: Text                        | census: Str {
   split_root     | "add r Rampoor"                        | "8 names in 7 pages, 3 levels"
-  long_name      | "add r Kotl{"a".repeat(600)}"          | "8 names in 4 pages, 2 levels"
+  long_name      | "add r Kotl{"a\u{200d}\u{200d}\u{200d}\u{200d}".repeat(96)}" | "8 names in 4 pages, 2 levels"
   representative | "remove r Rampur"                      | "6 names in 4 pages, 2 levels"
   lower_root     | "remove r Deogarh Devgarh Kotla Kotli" | "3 names in 1 page, 1 level"
 }

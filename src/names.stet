@@ -5,9 +5,15 @@ import unicode
 // that a later version of Unicode can't change a distance that a page has recorded.
 pub data Name { spelling: Text, letters: List<Char> }
 
+const max_letters = 100
+
+// Earlier builds had no limit, so a name that's on file may not be one of these.
+pub type ValidName = Name where 1 <= it.letters.size <= max_letters
+
 pub table Problem   | message: Str {
   not_utf8          | "isn't UTF-8"
   blank             | "is blank"
+  too_long          | "has more than 100 letters"
   line_break        | "has a line break in it"
   control_character | "has a control character"
 }
@@ -15,9 +21,10 @@ pub table Problem   | message: Str {
 pub fn Name.is_blank(self) -> Bool { @letters.is_empty() }
 
 // Reads a name to add or to find.
-pub fn parse(typed: [u8]) -> Name {
+pub fn parse(typed: [u8]) -> ValidName {
   name = of_any_length(decode(typed))
   if name.is_blank() { fail Problem.blank }
+  if name.letters.size > max_letters { fail Problem.too_long }
   name
 }
 

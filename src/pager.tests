@@ -8,7 +8,11 @@ test "a page and the summary are read back after a commit, however long a name i
   var pager = create("r", 8)
   root = pager.summary.root
   var contents = pager.take_out(root)
-  contents.entries.push(Entry { name: names.parse("रामपुर".repeat(each(1, 500))), offset: 6 })
+  contents.entries.push(Entry {
+    name: names.of_any_length("रामपुर".repeat(each(1, 500))),
+    offset: 6,
+  })
+
   pager.put(root, contents)
   pager.summary.name_count = 1
   _ = pager.commit()
@@ -48,7 +52,7 @@ table Length | letters: Size {
 type Step = allocate(Length) | rewrite(u8, Length) | remove(u8) | reopen
 
 fn page_of(time: Size, length: Length) -> Page {
-  Page { entries: [Entry { name: names.parse("a".repeat(length.letters)), offset: time }] }
+  Page { entries: [Entry { name: names.of_any_length("a".repeat(length.letters)), offset: time }] }
 }
 
 // The claims about the tree assume this, as `file_is_faithful`.
