@@ -2,6 +2,7 @@
 import server/scenarios {
   CommandResult, check_all_or_nothing, check_concurrent, run_command, start_command,
 }
+import unicode
 
 const villages = "Raampur\nDevgarh\r\n\n Rampura\nDeogarh\nRampur\nDeogadh"
 
@@ -494,5 +495,22 @@ test "a name of more than 100 letters refuses its batch" with scenarios {
     expect run_command("add r '{first}  \u{200b}{second}'") == printing(["added: {longest}"])
     expect run_command("remove r Rampur '{overlong}'")
       == printing(["removed: Rampur", "not on file: {overlong}"], exit_code: 1)
+  })
+}
+
+test "the wrong file is refused before the register is even looked for" with scenarios {
+  scenarios.run(main, autostart: false, () => {
+    expect run_command("add nowhere --from -", input: "{"a".repeat(3000)}\n".repeat(66))
+      == refusal(2, "line 1 has more than 100 letters")
+  })
+}
+
+test "legacy names are cleaned out by removing them and adding them again" with scenarios {
+  suspects = legacy_listing.filter(name => name.chars.any(unicode.is_default_ignorable)).join("\n")
+  with_legacy_register(() => {
+    expect run_command("remove r {"a".repeat(101)} --from -", input: suspects).exit_code == 0
+    expect run_command("add r --from -", input: suspects).exit_code == 0
+    expect listing() == ["Deogarh", "Kotla", "Puri", "Rampur", "लक्ष्\u{200d}मीपुर"]
+    expect run_command("find r लक्ष्मीपुर").stdout.starts_with("0\t")
   })
 }
