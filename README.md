@@ -29,16 +29,33 @@ Build it with `stet build -o tmp/spellings`, and put tmp/spellings on your PATH.
 | `tree FOLDER` | Shows each representative in brackets, with its radius, above what it represents |
 | `check FOLDER` | Reads every page, and checks every recorded distance |
 
+A name has 100 letters at most. Characters that can't be seen, such as a zero-width space or a soft hyphen, aren't letters, so a name that's pasted with them is the same name. Only the two joiners are kept in its spelling.
+
 It exits with 1 if a name to remove wasn't on file, with 2 for a bad request, and with 3 if the register is damaged or can't be read or written. If only its output can't be written, it exits with 101, and any change has been made.
 
 Several typists on one machine can use a folder at once, and wait for their turns. Turns may not be kept between machines that share a folder over a network. To back a register up, copy the whole folder while nobody is changing it. To restore one, replace the whole folder while nobody is using it.
+
+## Cleaning out look-alike, blank and overlong names
+Earlier builds took invisible characters for letters, and names of any length. Those *legacy names* stay as they were filed. Give one to `remove` exactly as `list` shows it, and it takes off that one and leaves its look-alike. You can't type what you can't see, so use the listing's own lines:
+
+1. Save the lines that have an invisible character or are too long. This needs a UTF-8 locale and a recent GNU grep. You can also save the whole listing, and delete the other lines in an editor.
+
+       spellings list villages | grep -P '\p{Default_Ignorable_Code_Point}|.{101}' > suspects.txt
+
+2. Remove them, **just once**. When a legacy name has gone, the same line means its look-alike.
+
+       spellings remove villages --from suspects.txt
+
+3. Delete the overlong lines from suspects.txt, and add the rest again. A name that had no look-alike comes back clean, and blank lines are skipped.
+
+       spellings add villages --from suspects.txt
 
 ## How it works
 The register is an M-tree. Each page has a representative, and a radius, which is the greatest number of edits from that to a name beneath it. A new name goes under the closest representative, and a full page splits around two of its own entries. If a query is 7 edits from a representative whose radius is 2, no name beneath it is closer than 5, so a search that has enough closer names never reads that page.
 
 The file `pages` holds the tree, in blocks with checksums. It ends with a ledger of those checksums, so that an older version of a block is noticed too. A change is saved whole in the file `journal` before it touches `pages`. After a crash, readers see the change through the journal, and the next `add` or `remove` finishes copying it.
 
-In src/, blocks, records and pager store the pages, tree and split change them, search and shortlist answer a query, and model says what the claims mean by sound.
+In src/, names reads what was typed, removal works out which names to take off, blocks, records and pager store the pages, tree and split change them, search and shortlist answer a query, and model says what the claims mean by sound.
 
 With 650,000 made-up names, the register took 29 MB and 35 s to load. One `find` then took 0.1 s and compared 13% of the names, and one `add` or `remove` took 0.05 s. Asking for every name as a match took 0.7 s.
 
@@ -48,6 +65,9 @@ A register is *sound* if every recorded distance is true, every radius is exact,
 - The number of edits that's worked out between two lists of letters is the Levenshtein distance, and that obeys the triangle inequality.
 - A new register is sound, adding and removing names keep it sound, and one that passes `check` is sound.
 - Adding names, with any splits, keeps every name that was on file. Each one that's asked for is either added, or reported with the spelling that's on file, and nothing else is added.
+- Every name that's put on file or searched for has from 1 to 100 letters.
+- If two texts differ only in invisible characters, `add` and `find` read the same letters from both, or refuse both. Getting those texts from arguments and lists is only tested.
+- If a name's legacy form is on file, `add` doesn't add that spelling again, and `remove` doesn't take it for the look-alike. Working out that form, as an earlier build filed it, is only tested.
 - Removing names, even representatives, takes off just those, and reports each one that was on file.
 - In a sound register, a search returns exactly the closest names, with the right edits and with ties in order of their letters. So no skipped branch could have helped. A listing has every name once, in order.
 - A search reports as many comparisons and pages as it really made and read.
@@ -63,7 +83,8 @@ The proofs about the tree stop at the file. They assume that a page reads back a
 - That a kill, a power cut or a failing disk leaves all of a change or none, and that typists who act at once take turns, even at `init`. Both are simulated at each file operation, and test/large.py tries real kills and real typists.
 - That a change only waits for the searches that had begun, however many more come.
 - That a search does skip most of a large register, and is quick however many matches are asked for.
-- Turning typed text into letters, the layout of the files, and all that's printed.
+- That every name can be removed as it's listed, on a register that an earlier build made.
+- The rest of turning typed text into letters, such as that spaces alone make none, the layout of the files, and all that's printed.
 
 ## What's checked as it runs
 Each block of the tree is checked against its checksum and the ledger when it's read, the ledger against the header, and a journal against the pages beside it. A command that meets damage exits with 3 and gives no answer. Only `check` reads every block. A change also exits with 3, and saves nothing, if `pages` was replaced while it was being worked out. Tests try blocks that were changed, moved or replaced by older versions, a file that was cut short or to nothing, and a journal from another time or another register.
