@@ -46,7 +46,7 @@ Earlier builds took invisible characters for letters, and names of any length. T
 
        spellings remove villages --from suspects.txt
 
-3. Delete the overlong lines from suspects.txt, and add the rest again. A name that had no look-alike comes back clean, and blank lines are skipped.
+3. Delete the overlong lines from suspects.txt, and add the rest again. A name that had no look-alike comes back clean, and blank lines are skipped. Don't leave this out, since step 1 also picks good names that have a joiner.
 
        spellings add villages --from suspects.txt
 
