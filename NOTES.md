@@ -1,11 +1,13 @@
 # Notes
 
 ## Open questions
-Each has the answer that the program gives today. A *legacy name* is one that an earlier build filed with invisible characters among its letters, or with more than 100 letters.
-- **Should a legacy name stop its look-alike from being added?** It doesn't, since it keeps its own letters. With only a legacy Rampur and zero-width space on file, adding Rampur, with that space or without, adds a clean Rampur.
-- **Whose is a byte-order mark at the start of a line given to `remove`?** It's the name's, if a legacy name is listed just so, and otherwise the file's. So a Notepad list that begins with Puri takes off a legacy Puri that has the mark, and leaves the clean one.
+Each has the answer that the program gives today.
+- **May `link` have both names and `--from`, or OFFICIAL alone as an argument?** No, both are bad requests. Otherwise `link FOLDER Rampur --from variants.txt` would succeed and link nothing.
+- **What do `unlink` and `villages` make of a name for which `add` would report a legacy one?** They take it for the legacy name, which has no links, and not for its look-alike.
 
 ## Rules that must always hold
+A *legacy name* is one that an earlier build filed with invisible characters among its letters, or with more than 100 letters. A *village* is an *official* name and its *variants*.
+
 1. The matches that I get are the ones I'd get by comparing my name with every name on file.
 2. Names that are equally close always come in the same order, however they were added.
 3. A search skips a branch only when its recorded distances show that nothing in it could be a match.
@@ -14,9 +16,14 @@ Each has the answer that the program gives today. A *legacy name* is one that an
 6. A change that was reported is kept. One that's killed, even in a split, happens whole or not at all.
 7. A damaged file is reported, and never answered from as if it were whole.
 8. Putting invisible characters anywhere in a name never changes which names are closest to it, or their edits, and never makes a second name.
-9. `add` never puts a blank name on file, one of more than 100 letters, or a second copy of a spelling.
-10. Every name that's on file can be removed.
+9. Neither `add` nor `link` puts a blank name on file, one of more than 100 letters, or a second copy of a spelling.
+10. Every name that's on file can be removed, though an official name only with or after all of its variants.
 11. A legacy name keeps its spelling and its letters until it's removed, and its register still passes `check`.
+12. Every variant is on file and has exactly one official name, which is on file and isn't a variant.
+13. Links never change which names are closest, their edits or their order.
+14. A command's names and links are saved together or not at all, even if it's killed.
+15. No split, and no removal of a representative, loses or alters another name's link.
+16. A legacy name is never linked.
 
 ## Other rules
 - A letter is one character of the composed name, apart from the invisible ones. So a Devanagari vowel sign, a virama and a space between words are each a letter. Names aren't transliterated, so Rampur is far from रामपुर.
@@ -24,13 +31,21 @@ Each has the answer that the program gives today. A *legacy name* is one that an
 - Capitals cost no edits. Of spellings that differ only in capitals or joiners, the register keeps the first. ß is the same as ss, so it's two letters, both for edits and for the limit.
 - Swapping two neighbouring letters is two edits. An edit adds, drops or replaces one letter.
 - A folder is used from one machine.
-- Spaces around a name are dropped, and a run of them inside it becomes one. A tab counts as a space.
+- Spaces around a name are dropped, and a run of them inside it becomes one. A tab counts as a space, except in a line given to `link`, where it ends a name.
 - Letters are ordered by their Unicode numbers, with capitals ignored. `list` uses the same order as ties do.
 - A name with only spaces and invisible characters is blank.
 - A name that's blank, too long, isn't UTF-8, or has a line break or another control character in it refuses its whole batch, before the register is opened. But `remove` takes any length, and a blank name that has an invisible character.
 - `remove` takes a name for a legacy one only if it has the same capitals and invisible characters. Otherwise it goes by the visible letters. A legacy name that's in a batch twice is `not on file` the second time.
+- A legacy name doesn't stop its look-alike from being added, since it keeps its own letters. With only a legacy Rampur and zero-width space on file, adding Rampur, with that space or without, adds a clean Rampur.
+- A byte-order mark at the start of a line given to `remove` is the name's, if a legacy name is listed just so, and otherwise the file's. So a Notepad list that begins with Puri takes off a legacy Puri that has the mark, and leaves the clean one.
 - Lines in a `--from` file end with LF or CR LF. Blank ones are skipped, unless `remove` finds that very line on file.
-- All the names of one `add` or `remove` are one change. Adding a name that's on file isn't an error, and a name that isn't on file doesn't stop the others from being removed.
+- All the names of one `add`, `remove`, `link` or `unlink` are one change. Adding a name that's on file isn't an error, and a name that isn't on file doesn't stop the others from being removed.
+- `link` takes its lines, and the names in each, in turn. OFFICIAL has to be on file by then, and a variant stands for its official name. A NAME is added if it's new, and brings its variants along if it has any.
+- Another village's variant, an OFFICIAL that's blank or isn't on file, or a name for which `add` would report a legacy one refuses the whole `link`.
+- A line given to `link` is refused if it has a line break between two of its names, so rows that end with CR alone never become one village. Quotation marks are letters, as they are for `add`.
+- `unlink` leaves a variant on file. Any other name gives exit 1, and doesn't stop the rest. An official name that loses its last variant has no links.
+- `remove` takes a variant's link with it. An official name stays, with exit 1, unless the same batch removes all of its variants. It's reported as it's on file, each time that the batch has it. A name that's added again has no links.
+- The pages that `find` and `check` count are those of the names, and never those of the links.
 - Only `init` makes a register, so a mistyped folder is an error and not a new register.
 - A `pages` file with no bytes, or a `journal` with no `pages`, is a damaged register. `init` never starts again over a damaged one, so move its files away first.
 - A command only reports damage in the blocks that it reads. If it needs none of the damaged ones, it gives its usual answer.
