@@ -1,5 +1,6 @@
-// Names for the tests of several modules.
+// Names and links for the tests of several modules.
 import random
+import ./links { Link }
 import ./names { Name }
 
 pub fn parse_all(typed: Str) -> List<Name> { typed.words().map(word => names.parse(word)) }
@@ -13,4 +14,8 @@ pub fn crowded_word(edit rng: random.Rng) -> Text {
 
 pub fn crowded(edit rng: random.Rng, count: Size) -> List<Name> {
   List.filled_by(count, _ => names.parse(crowded_word(edit rng)))
+}
+
+pub fn link(variant: Str, official: Str) -> Link {
+  Link { variant: names.parse(variant), official: names.parse(official) }
 }

@@ -1,0 +1,48 @@
+import random
+import system { FakeDisk }
+import ./samples { crowded }
+
+with Fs, Disk, FileInfo, FileControl = FakeDisk.new()
+
+type SmallCapacity = Int where 3 <= it <= 6
+
+test "the index agrees with a plain list" (seed: u32, capacity: SmallCapacity) {
+  var rng = random.new(seed), store = records.open("r", :create)
+  var root: Address? = none, model = List<Link>()
+
+  // With so few official names, a village's variants run over several pages.
+  officials = crowded(edit rng, 4)
+  for _ in 0..12 {
+    tenths_dropped = [0, 1, 9, 10][rng.below(4)]
+    dropped = model.filter(_ => rng.below(10) < tenths_dropped)
+    model.retain(link => not dropped.has(link))
+    kept = model.size
+    for variant in crowded(edit rng, [0, 1, 5, 40][rng.below(4)]) {
+      if model.any(link => link.variant == variant) { continue }
+      model.push(Link { variant, official: officials[rng.below(4)] })
+    }
+
+    root = change(edit store, root, capacity, dropped, model[kept..])
+    expect (root is none) == model.is_empty()
+
+    sought = crowded(edit rng, 10) + [officials[0]]
+    expect look_up(store, root, :variant, sought)
+      == model.filter(link => sought.has(link.variant)).sorted_by(link => link.variant.spelling)
+
+    expect look_up(store, root, :official, sought)
+      == model
+        .filter(link => sought.has(link.official))
+        .sorted_by(link => (link.official.spelling, link.variant.spelling))
+  }
+}
+
+test "a tall index shrinks to one page, once that has all of its entries" {
+  var store = records.open("r", :create)
+  others = List.filled_by(48, at => samples.link("v{at}", "Rampur"))
+
+  // Thin pages aren't merged. This has the last variant and the first official name, so its two
+  // entries are neighbours.
+  tall = change(edit store, none, 3, [], others + [samples.link("z", "Agra")])
+  expect tall?.level == 4
+  expect change(edit store, tall, 3, others, [])?.level == 0
+}
