@@ -6,6 +6,7 @@ import ./model { Pages }
 import ./names { Name }
 import ./page { Address }
 import ./pager { Pager }
+import ./tree
 
 pub data Census { names: Size, pages: Size, levels: Int }
 
@@ -27,7 +28,32 @@ pub fn check(register: Pager) -> Census {
     fail Error.damaged("there should be {summary.name_count} names, but there are {found.size}")
   }
 
+  check_links(register)
   Census { names: found.size, pages: pages.size, levels: Int(summary.root.level) + 1 }
+}
+
+// The tree has passed by now, so it can be trusted to say what's on file.
+fn check_links(register: Pager) {
+  found = register.all_links()
+  linked = found.map(link => link.variant) + found.map(link => link.official)
+  on_file = tree.on_file_among(register, linked)
+  for name in linked {
+    if not on_file.has(name) {
+      fail Error.damaged("{name.spelling} is linked, but isn't on file")
+    }
+
+    if name.is_legacy() {
+      fail Error.damaged("{name.spelling} is linked, but is a legacy name")
+    }
+  }
+
+  officials = Set.of(found.map(link => link.official))
+  var variants = Set<Name>()
+  for link in found {
+    if officials.has(link.variant) or not variants.add(link.variant) {
+      fail Error.damaged("{link.variant.spelling} is a variant, but has another link")
+    }
+  }
 }
 
 // Returns the letters of every name beneath the page.

@@ -1,6 +1,8 @@
 import system { FakeDisk }
+import ./links { Link }
 import ./names
 import ./page { Branch, Entry, Page }
+import ./samples { link, parse_all }
 
 with Fs, Disk, FileInfo, FileControl = FakeDisk.new()
 
@@ -60,4 +62,38 @@ test "a name in a page of branches is noticed, even before a commit" {
   })
 
   expect check(register) fails Error.damaged("page 4 has an entry from another level")
+}
+
+fn linked_by_hand(made: [Link]) -> Pager {
+  var register = pager.create("r", 8)
+  _ = tree.add(edit register, parse_all("Rampur Rampoor Agra") + [overlong()])
+  register.change_links([], made)
+  register
+}
+
+fn overlong() -> Name { names.of_any_length("a".repeat(101)) }
+
+test "the pages of sound links aren't counted" {
+  expect check(linked_by_hand([link("Rampoor", "Rampur"), link("Agra", "Rampur")]))
+    == Census { names: 4, pages: 1, levels: 1 }
+}
+
+test "each fault in the links is named" {
+  faults: List<(List<Link>, Text)> = [
+    ([link("Puri", "Rampur")], "Puri is linked, but isn't on file"),
+    ([link("Rampoor", "RAMPUR")], "RAMPUR is linked, but isn't on file"),
+    ([link("Agra", "Agra")], "Agra is a variant, but has another link"),
+    ([link("Rampoor", "Agra"), link("Agra", "Rampur")], "Agra is a variant, but has another link"),
+    (
+      [link("Rampoor", "Agra"), link("Rampoor", "Rampur")],
+      "the links are repeated or out of order",
+    ),
+    (
+      [Link { variant: overlong(), official: names.parse("Agra") }],
+      "{overlong().spelling} is linked, but is a legacy name",
+    ),
+  ]
+
+  (made, fault) = faults[each(0..faults.size)]
+  expect check(linked_by_hand(made)) fails Error.damaged(fault)
 }

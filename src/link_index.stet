@@ -47,6 +47,46 @@ fn collect(store: Records, address: Address, wanted: [Heading], edit found: List
   }
 }
 
+// Every link, in order of its official name's letters and then its variant's. Fails unless
+// `look_up` would find each of them by both ends.
+pub fn read_all(store: Records, root: Address?, capacity: Capacity) -> List<Link> {
+  address = root else return []
+  var entries = List<Entry>()
+  check_page(store, address, capacity, edit entries)
+  if any at in 1..entries.size { entries[at - 1].key() >= entries[at].key() } {
+    fail Error.damaged("the links are repeated or out of order")
+  }
+
+  by_official = entries.split_off(entries.count(entry => entry.end is :variant))
+  by_variant = Set.of(entries.map(entry => entry.link))
+  if by_official.size != by_variant.size
+      or by_official.any(entry => not by_variant.has(entry.link)) {
+    fail Error.damaged("a link isn't entered under both of its names")
+  }
+
+  by_official.map(entry => entry.link)
+}
+
+fn check_page(store: Records, address: Address, capacity: Capacity, edit found: List<Entry>) {
+  entries = read_page(store, address)
+  if not 1 <= entries.size <= capacity { fail damaged(address, "has {entries.size} entries") }
+  for entry in take entries {
+    if entry.below is some(below) {
+      first = found.size
+      check_page(store, below, capacity, edit found)
+      if found[first].key() != entry.key() { fail damaged(below, "begins with the wrong entry") }
+    } else {
+      found.push(entry)
+    }
+  }
+}
+
+pub fn page_ids(store: Records, root: Address?) -> List<records.Id> {
+  address = root else return []
+  if address.level == 0 { return [address.id] }
+  [address.id] + read_page(store, address).flat_map(entry => page_ids(store, entry.below))
+}
+
 // Returns the new root. However many links change, each page is only rewritten once.
 pub fn change(
   edit store: Records,

@@ -20,6 +20,10 @@ pub table Problem   | message: Str {
 
 pub fn Name.is_blank(self) -> Bool { @letters.is_empty() }
 
+pub fn Name.is_legacy(self) -> Bool {
+  @letters.size > max_letters or @letters.any(unicode.is_default_ignorable)
+}
+
 // Reads a name to add or to find.
 pub fn parse(typed: [u8]) -> ValidName {
   name = of_any_length(decode(typed))

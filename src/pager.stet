@@ -1,6 +1,8 @@
 // Reads pages from the file as they're needed, and holds the changed ones until a commit.
 import bytes { Bytes }
 import ./blocks { Error }
+import ./link_index
+import ./links { End, Link }
 import ./model { Pages }
 import ./names { Name }
 import ./page { Address, Page }
@@ -9,7 +11,13 @@ import ./records { Records }
 // The most entries that a page holds. A split needs four, and its work grows with the cube.
 pub type Capacity = Int where 3 <= it <= 256
 
-pub data Summary { capacity: Capacity, root: Address, name_count: Size = 0 }
+pub data Summary {
+  capacity: Capacity,
+  root: Address,
+  name_count: Size = 0,
+  link_root: Address? = none,
+}
+
 Summary is Bytes { is_saved = true }
 
 const summary_id = records.first_id
@@ -112,11 +120,28 @@ pub fn Pager.remove(edit self, address: Address) {
   @records.remove(address.id)
 }
 
-// Fails unless these pages are all that the file holds.
+// The links that have the letters of one of the names at that end, in order.
+pub fn Pager.links_at(self, end: End, sought: [Name]) -> List<Link> {
+  link_index.look_up(@records, @summary.link_root, end, sought)
+}
+
+pub fn Pager.all_links(self) -> List<Link> {
+  link_index.read_all(@records, @summary.link_root, @summary.capacity)
+}
+
+// The links share the names' file, so one commit saves both.
+pub fn Pager.change_links(edit self, dropped: [Link], made: [Link]) {
+  @summary.link_root =
+    link_index.change(edit @records, @summary.link_root, @summary.capacity, dropped, made)
+}
+
+// Fails unless these pages, and those of the links, are all that the file holds.
 pub fn Pager.check_space(self, pages: [Address]) {
   claim if succeeds { model.has_no_repeats(pages) }
 
-  ids = [summary_id] + pages.map(address => address.id)
+  ids = [summary_id]
+    + pages.map(address => address.id)
+    + link_index.page_ids(@records, @summary.link_root)
   @records.check(ids)
 }
 
