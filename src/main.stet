@@ -45,7 +45,7 @@ Init is cli.Cli { page_entries as "--page-entries N" }
 Batch is cli.Cli { names as "NAME", from as "--from FILE" }
 Find is cli.Cli { count as "-n --count N" }
 
-const exit_not_on_file: u8 = 1
+const exit_name_skipped: u8 = 1
 const exit_bad_request: u8 = 2
 const exit_register_failed: u8 = 3
 
@@ -116,13 +116,13 @@ fn add(folder: Path, batch: [ValidName]) -> Outcome {
 fn remove(folder: Path, requests: [removal.Request]) -> Outcome {
   var register = vetted(pager.open_to_change(folder)), outcome = Outcome { lines: [] }
   batch = removal.names_meant(register, requests)
-  for at, removed in tree.remove(edit register, batch) {
-    if removed is some(spelling) {
-      outcome.lines.push("removed: {spelling}")
-    } else {
-      outcome.lines.push("not on file: {batch[at].spelling}")
-      outcome.exit_code = exit_not_on_file
-    }
+  for at, fate in removal.remove(edit register, batch) {
+    if fate is not :removed(_) { outcome.exit_code = exit_name_skipped }
+    outcome.lines.push(match fate {
+      :removed(spelling) => "removed: {spelling}"
+      :has_variants(spelling) => "has variants: {spelling}"
+      :not_on_file => "not on file: {batch[at].spelling}"
+    })
   }
 
   commit(register)

@@ -1,8 +1,9 @@
-// Works out which names a typist means to remove. A legacy name that's given just as it's listed
-// comes before the look-alike that has its visible letters.
+// Works out which names a typist means to remove, and which of those may go. A legacy name that's
+// given just as it's listed comes before the look-alike that has its visible letters.
+import ./links { Link }
 import ./names { Name, Problem }
 import ./pager { Pager, file_is_faithful }
-import ./tree
+import ./tree { Spellings }
 
 // It means the first legacy form that's on file, or else the usual name.
 pub data Request { legacy_forms: List<Name>, usual: Name? }
@@ -68,4 +69,35 @@ spec fn Request.may_mean(self, name: Name, on_file: [Name]) -> Bool {
   } else {
     @usual == name
   }
+}
+
+pub type Fate = removed(Text) | has_variants(Text) | not_on_file
+
+// Takes names off file with their links, and returns what became of each in turn.
+pub fn remove(edit register: Pager, batch: [Name]) -> List<Fate> {
+  dropped = register.links_at(:variant, batch)
+  staying = officials_left(register.links_at(:official, batch), Set.of(dropped))
+  register.change_links(dropped, [])
+  removed = tree.remove(edit register, batch.filter(name => not staying.has(name.letters)))
+  fates(batch, staying, removed)
+}
+
+// The official names of those links that aren't dropped.
+fn officials_left(found: [Link], dropped: Set<Link>) -> Spellings {
+  var left = Spellings()
+  for link in found {
+    if not dropped.has(link) { left[link.official.letters] = link.official.spelling }
+  }
+
+  left
+}
+
+// `removed` has the tree's answer for each name that isn't staying.
+fn fates(batch: [Name], staying: Spellings, removed: [Text?]) -> List<Fate> {
+  var answered = 0
+  batch.map(name => {
+    if staying.get(name.letters) is some(spelling) { return Fate.has_variants(spelling) }
+    answered += 1
+    if removed[answered - 1] is some(spelling) { Fate.removed(spelling) } else { Fate.not_on_file }
+  })
 }

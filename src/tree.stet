@@ -197,7 +197,7 @@ fn collect(register: Pager, address: Address, edit found: List<Name>) {
 }
 
 type Wanted = Set<List<Char>>
-type Spellings = Map<List<Char>, Text>
+pub type Spellings = Map<List<Char>, Text>
 
 fn letters_of(batch: [Name]) -> Wanted {
   claim every letters: List<Char> { result.has(letters) == has_letters(batch, letters) }
