@@ -5,6 +5,8 @@ import io
 import system
 import ./audit
 import ./blocks
+import ./filed
+import ./linking
 import ./names { Problem, ValidName }
 import ./outline
 import ./pager { Pager }
@@ -12,6 +14,7 @@ import ./removal
 import ./search
 import ./shortlist
 import ./tree
+import ./villages { Village }
 
 // Keeps a register of names in a folder, and finds the spellings that are closest to a name.
 data Options { command: Command }
@@ -20,10 +23,12 @@ type Command =
   | init(folder: cli.File, Init)              // start an empty register
   | add(folder: cli.File, Batch)              // put names on file
   | remove(folder: cli.File, Batch)           // take names off file
+  | link(folder: cli.File, Rows)              // make names variants of an official name
   | find(folder: cli.File, name: Text, Find)  // show the closest names, with their edits
   | list(folder: cli.File)                    // show every name
+  | villages(folder: cli.File, name: Text?)   // show each official name with its variants
   | tree(folder: cli.File)                    // show the pages and their representatives
-  | check(folder: cli.File)                   // read every page, and check its distances
+  | check(folder: cli.File)                   // read every page, and check distances and links
 
 data Init {
   page_entries: pager.Capacity = 64,  // how many entries fill a page
@@ -36,6 +41,8 @@ data Batch {
   where names.size > 0 or from.size > 0, "give a name, or --from FILE",
     from.count(file => file.path() is none) <= 1, "standard input can only be read once"
 
+data Rows { official: Text, names: List<Text> } where names.size > 0, "give OFFICIAL and a name"
+
 data Find {
   count: shortlist.Count = 5,  // how many names to show
 }
@@ -43,6 +50,7 @@ data Find {
 Options is cli.Cli { command as "COMMAND" }
 Init is cli.Cli { page_entries as "--page-entries N" }
 Batch is cli.Cli { names as "NAME", from as "--from FILE" }
+Rows is cli.Cli { official as "OFFICIAL", names as "NAME" }
 Find is cli.Cli { count as "-n --count N" }
 
 const exit_name_skipped: u8 = 1
@@ -92,9 +100,13 @@ fn run(command: Command) -> Outcome {
     :add(folder, batch) => add(folder.path(), read_batch(batch, names.parse, names.parse))
     :remove(folder, batch) =>
       remove(folder.path(), read_batch(batch, removal.parse_argument, removal.parse_line))
+    :link(folder, rows) => link(folder.path(), read_rows(rows))
     :find(folder, name, options) =>
       find(folder.path(), read_argument(name, "the name", names.parse), options.count)
     :list(folder) => list(folder.path())
+    :villages(folder, none) => list_villages(folder.path())
+    :villages(folder, some(name)) =>
+      show_village(folder.path(), read_argument(name, "the name", names.parse))
     :tree(folder) => Outcome { lines: outline.lines(vetted(pager.open_to_read(folder.path()))) }
     :check(folder) => check(folder.path())
   }
@@ -129,6 +141,32 @@ fn remove(folder: Path, requests: [removal.Request]) -> Outcome {
   outcome
 }
 
+fn link(folder: Path, rows: [linking.Row]) -> Outcome {
+  var register = vetted(pager.open_to_change(folder))
+  steps = linking.link(edit register, rows) catch linking.Refusal(refusal) {
+    fail BadInput { message: explain(refusal.reason) }
+  }
+
+  commit(register)
+  Outcome { lines: steps.map(describe) }
+}
+
+fn describe(step: linking.Step) -> Text {
+  match step {
+    :added(name) => "added: {name.spelling}"
+    :linked(made) => "linked: {made.variant.spelling} -> {made.official.spelling}"
+    :unchanged(name) => "unchanged: {name.spelling}"
+  }
+}
+
+fn explain(reason: linking.Reason) -> Text {
+  match reason {
+    :not_on_file(name) => "{name.spelling} isn't on file"
+    :legacy(name) => "{name.spelling} is a legacy name, which can't be linked"
+    :in_another_village(own) => "{own.variant.spelling} is a variant of {own.official.spelling}"
+  }
+}
+
 fn find(folder: Path, name: ValidName, count: shortlist.Count) -> Outcome {
   register = vetted(pager.open_to_read(folder))
   answer = search.closest(register, name.letters, count)
@@ -142,6 +180,20 @@ fn find(folder: Path, name: ValidName, count: shortlist.Count) -> Outcome {
 fn list(folder: Path) -> Outcome {
   Outcome { lines: tree.all_names(vetted(pager.open_to_read(folder))).map(name => name.spelling) }
 }
+
+fn list_villages(folder: Path) -> Outcome {
+  Outcome { lines: villages.all(vetted(pager.open_to_read(folder))).map(village_line) }
+}
+
+fn show_village(folder: Path, typed: ValidName) -> Outcome {
+  register = vetted(pager.open_to_read(folder))
+  match filed.look_up(register, [typed]).get(typed) {
+    some(name) => Outcome { lines: [village_line(villages.of(register, name))] }
+    none => Outcome { lines: ["not on file: {typed.spelling}"], exit_code: exit_name_skipped }
+  }
+}
+
+fn village_line(village: Village) -> Text { village.map(name => name.spelling).join("\t") }
 
 fn check(folder: Path) -> Outcome {
   census = audit.check(vetted(pager.open_to_read(folder)))
@@ -182,6 +234,15 @@ fn read_batch<T: Owned>(
   }
 
   found
+}
+
+fn read_rows(rows: Rows) -> List<linking.Row> {
+  var row = linking.Row { official: read_argument(rows.official, "name 1", names.parse), names: [] }
+  for at, typed in rows.names {
+    row.names.push(read_argument(typed, "name {at + 2}", names.parse))
+  }
+
+  [row]
 }
 
 // Blank lines are skipped. `each_line` would drop a byte-order mark that may belong to a name.

@@ -4,11 +4,11 @@ import server/scenarios {
 }
 import unicode
 
-const villages = "Raampur\nDevgarh\r\n\n Rampura\nDeogarh\nRampur\nDeogadh"
+const village_list = "Raampur\nDevgarh\r\n\n Rampura\nDeogarh\nRampur\nDeogadh"
 
 // Starts with a register in r, whose pages are represented by Rampur and Deogarh.
 fn with_register(scene: fn()) {
-  scenarios.run(main, autostart: false, files: [("villages", villages)], () => {
+  scenarios.run(main, autostart: false, files: [("villages", village_list)], () => {
     expect run_command("init r --page-entries 5") == CommandResult {}
     expect run_command("add r --from villages").exit_code == 0
     scene()
@@ -512,5 +512,86 @@ test "legacy names are cleaned out by removing them and adding them again" with 
     expect run_command("add r --from -", input: suspects).exit_code == 0
     expect listing() == ["Deogarh", "Kotla", "Puri", "Rampur", "लक्ष्\u{200d}मीपुर"]
     expect run_command("find r लक्ष्मीपुर").stdout.starts_with("0\t")
+  })
+}
+
+// Starts with two villages, whose official names are the representatives.
+fn with_villages(scene: fn()) {
+  with_register(() => {
+    expect run_command("link r rampur RAMPURA Raampur")
+      == printing(["linked: Rampura -> Rampur", "linked: Raampur -> Rampur"])
+
+    expect run_command("link r Deogarh Devgarh") == printing(["linked: Devgarh -> Deogarh"])
+    scene()
+  })
+}
+
+test "villages shows them all, or the one that a name is in" with scenarios {
+  with_villages(() => {
+    rampur = "Rampur\tRaampur\tRampura"
+    expect run_command("villages r") == printing(["Deogarh\tDevgarh", rampur])
+    expect run_command("villages r RAMPUR") == printing([rampur])
+    expect run_command("villages r rampura") == printing([rampur])
+    expect run_command("villages r deogadh") == printing(["Deogadh"])
+    expect run_command("villages r Ag\u{ad}ra") == printing(["not on file: Agra"], exit_code: 1)
+    expect run_command("villages r ''") == refusal(2, "the name is blank")
+  })
+}
+
+test "a variant stands for its official name, and a new name is added first" with scenarios {
+  with_villages(() => {
+    expect run_command("link r Raampur Rampoor rampur raampur RAMPOOR") == printing([
+      "added: Rampoor",
+      "linked: Rampoor -> Rampur",
+      "unchanged: Rampur",
+      "unchanged: Raampur",
+      "unchanged: Rampoor",
+    ])
+  })
+}
+
+test "another village's official name brings its variants along" with scenarios {
+  with_villages(() => {
+    expect run_command("link r Deogarh Rampur Rampura") == printing([
+      "linked: Rampur -> Deogarh",
+      "linked: Raampur -> Deogarh",
+      "linked: Rampura -> Deogarh",
+      "unchanged: Rampura",
+    ])
+
+    expect run_command("villages r") == printing(["Deogarh\tDevgarh\tRaampur\tRampur\tRampura"])
+  })
+}
+
+test "a link that's refused changes nothing" with scenarios {
+  with_villages(() => {
+    before = read_pages()
+    expect run_command("link r Deogarh Agra rampura Rampur")
+      == refusal(2, "Rampura is a variant of Rampur")
+
+    expect run_command("link r Agra Agra") == refusal(2, "Agra isn't on file")
+    expect run_command("link r '' Agra") == refusal(2, "name 1 is blank")
+    expect run_command("link r Rampur Agra {"a".repeat(101)}")
+      == refusal(2, "name 3 has more than 100 letters")
+
+    for arguments in ["link r", "link r Rampur"] { expect run_command(arguments).exit_code == 2 }
+    expect read_pages() == before
+  })
+}
+
+test "a legacy name is never linked, but its look-alike can be" with scenarios {
+  with_legacy_register(() => {
+    expect run_command("villages r") == CommandResult {}
+    for given in ["Kot\u{200c}la Puri", "Puri Agra Kot\u{200c}la\u{200b}"] {
+      expect run_command("link r {given}")
+        == refusal(2, "Kot\u{200c}la is a legacy name, which can't be linked")
+    }
+
+    expect run_command("link r Rampur\u{200b} KOT\u{200c}LA")
+      == printing(["linked: Kotla -> Rampur"])
+
+    expect run_command("villages r Kot\u{200c}la") == printing(["Kot\u{200c}la"])
+    expect run_command("remove r Rampur\u{200b} Kot\u{200c}la").exit_code == 0
+    expect run_command("villages r") == printing(["Rampur\tKotla"])
   })
 }

@@ -155,9 +155,15 @@ pub fn on_file_among(register: Pager, sought: [Name]) -> Set<Name> {
     }
   }
 
+  found = spellings_among(register, sought)
+  Set.of(sought.filter(name => found.get(name.letters) == name.spelling))
+}
+
+// The spellings that are on file with the letters of these names.
+pub fn spellings_among(register: Pager, sought: [Name]) -> Spellings {
   var found = Spellings()
   look_up(register, register.summary.root, letters_of(sought), edit found)
-  Set.of(sought.filter(name => found.get(name.letters) == name.spelling))
+  found
 }
 
 // Every name on file, in order of its letters.
