@@ -1,7 +1,7 @@
 // Links names to official ones. A whole command is planned in memory before anything is changed.
 import ./filed { Filed }
 import ./links { Link, Links }
-import ./names { Name, ValidName }
+import ./names { Name, Problem, ValidName }
 import ./pager { Pager }
 import ./tree
 
@@ -10,6 +10,17 @@ pub type Step = added(Name) | linked(Link) | unchanged(Name)
 
 pub type Reason = not_on_file(Name) | legacy(Name) | in_another_village(Link)
 pub data Refusal { row: Size, reason: Reason }
+
+// Reads a spreadsheet's row, which has tabs between its names.
+pub fn parse_line(typed: [u8]) -> Row {
+  // The whole line is read first. A line break beside a tab would be trimmed from its name, and two
+  // rows would become one village.
+  line = names.decode(typed)
+  if names.of_any_length(line).is_blank() { fail Problem.blank }
+  fields = line.split('\t').map(field => some(names.parse(field)) catch :blank { none })
+  official = fields[0] else fail Problem.blank_official
+  Row { official, names: fields[1..].filter_map(field => field) }
+}
 
 pub fn link(edit register: Pager, rows: [Row]) -> List<Step> {
   joining: List<Name> = rows.flat_map(row => row.names)

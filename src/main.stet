@@ -41,7 +41,14 @@ data Batch {
   where names.size > 0 or from.size > 0, "give a name, or --from FILE",
     from.count(file => file.path() is none) <= 1, "standard input can only be read once"
 
-data Rows { official: Text, names: List<Text> } where names.size > 0, "give OFFICIAL and a name"
+data Rows {
+  official: Text?,
+  names: List<Text>,
+  from: List<cli.FileOrDash>,  // a file with OFFICIAL and names on each line, with tabs between
+}
+  where if from.is_empty() { names.size > 0 } else { official is none },
+    "give either OFFICIAL and a name, or --from FILE",
+    from.count(file => file.path() is none) <= 1, "standard input can only be read once"
 
 data Find {
   count: shortlist.Count = 5,  // how many names to show
@@ -50,7 +57,11 @@ data Find {
 Options is cli.Cli { command as "COMMAND" }
 Init is cli.Cli { page_entries as "--page-entries N" }
 Batch is cli.Cli { names as "NAME", from as "--from FILE" }
-Rows is cli.Cli { official as "OFFICIAL", names as "NAME" }
+
+Rows is cli.Cli {
+  official as "OFFICIAL", names as "NAME", from as "--from FILE"
+}
+
 Find is cli.Cli { count as "-n --count N" }
 
 const exit_name_skipped: u8 = 1
@@ -58,6 +69,10 @@ const exit_bad_request: u8 = 2
 const exit_register_failed: u8 = 3
 
 data BadInput { message: Text }
+
+// `places` says which line each row came from. It's empty if the only row was given as arguments.
+data Sheet { rows: List<linking.Row> = [], places: List<Text> = [] }
+
 data Outcome { lines: List<Text>, exit_code: u8 = 0 }
 
 // Whichever command does it, a name that goes on file has from 1 to 100 letters.
@@ -141,10 +156,11 @@ fn remove(folder: Path, requests: [removal.Request]) -> Outcome {
   outcome
 }
 
-fn link(folder: Path, rows: [linking.Row]) -> Outcome {
+fn link(folder: Path, sheet: Sheet) -> Outcome {
   var register = vetted(pager.open_to_change(folder))
-  steps = linking.link(edit register, rows) catch linking.Refusal(refusal) {
-    fail BadInput { message: explain(refusal.reason) }
+  steps = linking.link(edit register, sheet.rows) catch linking.Refusal(refusal) {
+    start = if sheet.places.get(refusal.row) is some(place) { "{place}: " } else { "" }
+    fail BadInput { message: start + explain(refusal.reason) }
   }
 
   commit(register)
@@ -226,39 +242,49 @@ fn read_batch<T: Owned>(
     found.push(read_argument(typed, "name {at + 1}", parse_argument))
   }
 
-  for at, file in batch.from {
-    label = if batch.from.size == 1 { "line" } else { "list {at + 1}, line" }
-    found.append(read_list(file.path(), label, parse_line)) catch io.Error(failure) {
+  read_lists(batch.from, (line, _) => found.push(parse_line(line)))
+  found
+}
+
+fn read_rows(given: Rows) -> Sheet {
+  var sheet = Sheet {}
+  if given.official is some(official) {
+    var row = linking.Row { official: read_argument(official, "name 1", names.parse), names: [] }
+    for at, typed in given.names {
+      row.names.push(read_argument(typed, "name {at + 2}", names.parse))
+    }
+
+    sheet.rows.push(row)
+  }
+
+  read_lists(given.from, (line, place) => {
+    sheet.rows.push(linking.parse_line(line))
+    sheet.places.push(place)
+  })
+
+  sheet
+}
+
+// Passes on each line, with its place for a message.
+fn read_lists(files: [cli.FileOrDash], handle: fn([u8], Str) fails Problem) {
+  for at, file in files {
+    label = if files.size == 1 { "line" } else { "list {at + 1}, line" }
+    read_list(file.path(), label, handle) catch io.Error(failure) {
       fail BadInput { message: "{failure}" }
     }
   }
-
-  found
-}
-
-fn read_rows(rows: Rows) -> List<linking.Row> {
-  var row = linking.Row { official: read_argument(rows.official, "name 1", names.parse), names: [] }
-  for at, typed in rows.names {
-    row.names.push(read_argument(typed, "name {at + 2}", names.parse))
-  }
-
-  [row]
 }
 
 // Blank lines are skipped. `each_line` would drop a byte-order mark that may belong to a name.
-fn read_list<T: Owned>(path: Path?, label: Str, parse: fn([u8]) -> T fails Problem) -> List<T> {
-  var found = List<T>(), line_number = 0, input = io.reader_or_stdin(path)
+fn read_list(path: Path?, label: Str, handle: fn([u8], Str) fails Problem) {
+  var line_number = 0, input = io.reader_or_stdin(path)
   while input.read_until('\n') is some(line) {
     line_number += 1
-    parsed = parse(line) catch problem {
-      if problem is :blank { continue }
-      fail BadInput { message: "{label} {line_number} {problem.message}" }
+    place = "{label} {line_number}"
+    handle(line, place) catch problem {
+      if problem is not :blank { fail BadInput { message: "{place} {problem.message}" } }
     }
-
-    found.push(parsed)
   }
-
-  found
 }
 
 fn read_argument<T: Owned>(argument: Str, label: Str, parse: fn([u8]) -> T fails Problem) -> T {

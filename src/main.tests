@@ -574,7 +574,10 @@ test "a link that's refused changes nothing" with scenarios {
     expect run_command("link r Rampur Agra {"a".repeat(101)}")
       == refusal(2, "name 3 has more than 100 letters")
 
-    for arguments in ["link r", "link r Rampur"] { expect run_command(arguments).exit_code == 2 }
+    for given in ["", "Rampur", "Rampur --from villages", "--from - --from -"] {
+      expect run_command("link r {given}").exit_code == 2
+    }
+
     expect read_pages() == before
   })
 }
@@ -593,5 +596,39 @@ test "a legacy name is never linked, but its look-alike can be" with scenarios {
     expect run_command("villages r Kot\u{200c}la") == printing(["Kot\u{200c}la"])
     expect run_command("remove r Rampur\u{200b} Kot\u{200c}la").exit_code == 0
     expect run_command("villages r") == printing(["Rampur\tKotla"])
+  })
+}
+
+test "a sheet's blank lines and fields are skipped, however it was saved" with scenarios {
+  sheet = as_saved(["Rampur\t\u{200b}\tAgra\t", "\t \t", "Deogadh", "agra\tRampur  Kalan"])
+  with_register(() => {
+    expect run_command("link r --from -", input: sheet) == printing([
+      "added: Agra",
+      "linked: Agra -> Rampur",
+      "added: Rampur Kalan",
+      "linked: Rampur Kalan -> Rampur",
+    ])
+  })
+}
+
+test "one bad row refuses the whole sheet, and the message says which" with scenarios {
+  rows: List<(Text, Text)> = [
+    ("Deogarh\tagra", "line 3: Agra is a variant of Rampur"),
+    ("Puri\nRampur\tPuri", "line 3: Puri isn't on file"),
+    ("\u{feff} \tRampur\tPuri", "line 3 has names, but its official name is blank"),
+    ("Rampur\t{"a".repeat(101)}", "line 3 has more than 100 letters"),
+    ("Rampur\tPuri\t\rDeogarh\tKotla\t\r", "line 3 has a line break in it"),
+  ]
+
+  with_villages(() => {
+    before = read_pages()
+    for (row, message) in rows {
+      expect run_command("link r --from -", input: "Rampur\tAgra\n\n{row}") == refusal(2, message)
+    }
+
+    expect run_command("link r --from villages --from -", input: "Puri")
+      == refusal(2, "list 2, line 1: Puri isn't on file")
+
+    expect read_pages() == before
   })
 }

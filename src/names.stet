@@ -16,6 +16,7 @@ pub table Problem   | message: Str {
   too_long          | "has more than 100 letters"
   line_break        | "has a line break in it"
   control_character | "has a control character"
+  blank_official    | "has names, but its official name is blank"
 }
 
 pub fn Name.is_blank(self) -> Bool { @letters.is_empty() }
