@@ -70,3 +70,17 @@ fn Plan.join(edit self, name: Name, official: Name) {
     fail Reason.in_another_village(Link { variant: name, official: current })
   }
 }
+
+pub type Fate = unlinked(Name) | not_a_variant(Name) | not_on_file
+
+// Returns what became of each name in turn.
+pub fn unlink(edit register: Pager, batch: [Name]) -> List<Fate> {
+  on_file = filed.look_up(register, batch)
+  dropped = register.links_at(:variant, batch.filter_map(typed => on_file.get(typed)))
+  register.change_links(dropped, [])
+  var unreported = Set.of(dropped.map(each => each.variant))
+  batch.map(typed => {
+    name = on_file.get(typed) else return Fate.not_on_file
+    if unreported.swap_remove(name) { Fate.unlinked(name) } else { Fate.not_a_variant(name) }
+  })
+}

@@ -24,6 +24,7 @@ type Command =
   | add(folder: cli.File, Batch)              // put names on file
   | remove(folder: cli.File, Batch)           // take names off file
   | link(folder: cli.File, Rows)              // make names variants of an official name
+  | unlink(folder: cli.File, Batch)           // take variants out of their villages
   | find(folder: cli.File, name: Text, Find)  // show the closest names, with their edits
   | list(folder: cli.File)                    // show every name
   | villages(folder: cli.File, name: Text?)   // show each official name with its variants
@@ -116,6 +117,7 @@ fn run(command: Command) -> Outcome {
     :remove(folder, batch) =>
       remove(folder.path(), read_batch(batch, removal.parse_argument, removal.parse_line))
     :link(folder, rows) => link(folder.path(), read_rows(rows))
+    :unlink(folder, batch) => unlink(folder.path(), read_batch(batch, names.parse, names.parse))
     :find(folder, name, options) =>
       find(folder.path(), read_argument(name, "the name", names.parse), options.count)
     :list(folder) => list(folder.path())
@@ -181,6 +183,21 @@ fn explain(reason: linking.Reason) -> Text {
     :legacy(name) => "{name.spelling} is a legacy name, which can't be linked"
     :in_another_village(own) => "{own.variant.spelling} is a variant of {own.official.spelling}"
   }
+}
+
+fn unlink(folder: Path, batch: [ValidName]) -> Outcome {
+  var register = vetted(pager.open_to_change(folder)), outcome = Outcome { lines: [] }
+  for at, fate in linking.unlink(edit register, batch) {
+    if fate is not :unlinked(_) { outcome.exit_code = exit_name_skipped }
+    outcome.lines.push(match fate {
+      :unlinked(name) => "unlinked: {name.spelling}"
+      :not_a_variant(name) => "not a variant: {name.spelling}"
+      :not_on_file => "not on file: {batch[at].spelling}"
+    })
+  }
+
+  commit(register)
+  outcome
 }
 
 fn find(folder: Path, name: ValidName, count: shortlist.Count) -> Outcome {

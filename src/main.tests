@@ -332,7 +332,8 @@ test "a second list doesn't silently take the place of the first" with scenarios
 
 test "however a batch is given, each of its names is answered or it's refused" with scenarios {
   sources: List<(Text, Int)> = [("Agra", 1), ("--from villages", 6), ("--from -", 2)]
-  (command, first, second) = (each("add", "remove"), sources[each(0..3)], sources[each(0..3)])
+  (command, first, second) =
+    (each("add", "remove", "unlink"), sources[each(0..3)], sources[each(0..3)])
   with_register(() => {
     outcome = run_command("{command} r {first.0} {second.0}", input: "Puri\nKotla\n")
     expect outcome.exit_code == 2 or outcome.stdout.lines().size == first.1 + second.1
@@ -594,6 +595,9 @@ test "a legacy name is never linked, but its look-alike can be" with scenarios {
       == printing(["linked: Kotla -> Rampur"])
 
     expect run_command("villages r Kot\u{200c}la") == printing(["Kot\u{200c}la"])
+    expect run_command("unlink r Kot\u{200c}la")
+      == printing(["not a variant: Kot\u{200c}la"], exit_code: 1)
+
     expect run_command("remove r Rampur\u{200b} Kot\u{200c}la").exit_code == 0
     expect run_command("villages r") == printing(["Rampur\tKotla"])
   })
@@ -630,5 +634,23 @@ test "one bad row refuses the whole sheet, and the message says which" with scen
       == refusal(2, "list 2, line 1: Puri isn't on file")
 
     expect read_pages() == before
+  })
+}
+
+test "an official name that loses its last variant has no links" with scenarios {
+  with_villages(() => {
+    expect run_command("unlink r Devgarh ''") == refusal(2, "name 2 is blank")
+    expect run_command("unlink r --from -", input: "DEVGARH\n") == printing(["unlinked: Devgarh"])
+    expect run_command("villages r") == printing(["Rampur\tRaampur\tRampura"])
+    expect run_command("villages r Devgarh") == printing(["Devgarh"])
+    expect run_command("remove r Deogarh") == printing(["removed: Deogarh"])
+  })
+}
+
+test "a variant is made official by unlinking it, and linking the old name to it" with scenarios {
+  with_villages(() => {
+    expect run_command("unlink r Raampur") == printing(["unlinked: Raampur"])
+    expect run_command("link r Raampur Rampur").exit_code == 0
+    expect run_command("villages r Rampur") == printing(["Raampur\tRampur\tRampura"])
   })
 }
