@@ -203,7 +203,12 @@ fn unlink(folder: Path, batch: [ValidName]) -> Outcome {
 fn find(folder: Path, name: ValidName, count: shortlist.Count) -> Outcome {
   register = vetted(pager.open_to_read(folder))
   answer = search.closest(register, name.letters, count)
-  var lines = answer.matches.map(found => "{found.edits}\t{found.name.spelling}")
+  officials = villages.officials_of(register, answer.matches.map(found => found.name))
+  var lines = answer.matches.map(found => match officials.get(found.name) {
+    some(official) => "{found.edits}\t{found.name.spelling}\t{official.spelling}"
+    none => "{found.edits}\t{found.name.spelling}"
+  })
+
   comparisons = counted(answer.comparisons, "comparison")
   pages = counted(answer.pages_read, "page")
   lines.push("{comparisons}, {pages} read, {counted(register.summary.name_count, "name")} on file")

@@ -654,3 +654,65 @@ test "a variant is made official by unlinking it, and linking the old name to it
     expect run_command("villages r Rampur") == printing(["Raampur\tRampur\tRampura"])
   })
 }
+
+test "a find shows the official name that belongs in the court's order" with scenarios {
+  sheet = "Laxmipur\tLuxmipore\t\tLaxmipura\t\r\n\t\t\r\nRampur\r\n"
+    + "lakshmipur\tलक्ष्मीपुर\tLAXMI\u{200b}PUR\r\n"
+    + "Luxmipore\tLachhmipur\tLakshmipur\tLaxmipura\r\nRampur\tRampore\r\n"
+
+  scenarios.run(main, autostart: false, files: [("sheet.txt", sheet)], () => {
+    expect run_command("init v") == CommandResult {}
+    expect run_command("add v Lakshmipur Laxmipur Rampur")
+      == printing(["added: Lakshmipur", "added: Laxmipur", "added: Rampur"])
+
+    expect run_command("link v --from sheet.txt") == printing([
+      "added: Luxmipore",
+      "linked: Luxmipore -> Laxmipur",
+      "added: Laxmipura",
+      "linked: Laxmipura -> Laxmipur",
+      "added: लक्ष्मीपुर",
+      "linked: लक्ष्मीपुर -> Lakshmipur",
+      "linked: Laxmipur -> Lakshmipur",
+      "linked: Laxmipura -> Lakshmipur",
+      "linked: Luxmipore -> Lakshmipur",
+      "added: Lachhmipur",
+      "linked: Lachhmipur -> Lakshmipur",
+      "unchanged: Lakshmipur",
+      "unchanged: Laxmipura",
+      "added: Rampore",
+      "linked: Rampore -> Rampur",
+    ])
+
+    expect run_command("link v Rampur Raampur Laxmipura")
+      == refusal(2, "Laxmipura is a variant of Lakshmipur")
+
+    expect run_command("unlink v lachhmipur Rampur Raampur Lachhmipur") == printing(
+      [
+        "unlinked: Lachhmipur",
+        "not a variant: Rampur",
+        "not on file: Raampur",
+        "not a variant: Lachhmipur",
+      ],
+      exit_code: 1,
+    )
+
+    expect run_command("find v Laxmipoor -n 10") == printing([
+      "2\tLaxmipur\tLakshmipur",
+      "3\tLaxmipura\tLakshmipur",
+      "3\tLuxmipore\tLakshmipur",
+      "5\tLachhmipur",
+      "5\tLakshmipur",
+      "5\tRampore\tRampur",
+      "5\tRampur",
+      "10\tलक्ष्मीपुर\tLakshmipur",
+      "8 comparisons, 1 page read, 8 names on file",
+    ])
+
+    expect run_command("remove v Rampur Lakshmipur Laxmipura Rampore") == printing(
+      ["removed: Rampur", "has variants: Lakshmipur", "removed: Laxmipura", "removed: Rampore"],
+      exit_code: 1,
+    )
+
+    expect run_command("villages v") == printing(["Lakshmipur\tLaxmipur\tLuxmipore\tलक्ष्मीपुर"])
+  })
+}

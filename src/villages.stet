@@ -18,3 +18,8 @@ pub fn of(register: Pager, name: Name) -> Village {
 }
 
 fn village(official: Name, own: [Link]) -> Village { [official] + own.map(link => link.variant) }
+
+// The official name of each of these that's a variant.
+pub fn officials_of(register: Pager, sought: [Name]) -> Map<Name, Name> {
+  Map.of(register.links_at(:variant, sought), link => (link.variant, link.official))
+}
