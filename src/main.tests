@@ -769,3 +769,49 @@ test "the commands agree with a plain register" (seed: u32) with scenarios {
     }
   })
 }
+
+// The links take two pages under a root, and Rampur is a representative.
+fn with_full_villages(scene: fn()) {
+  with_full_register(() => {
+    sheet = "Rampur\tRaampur\tRampura\nDevgarh\tDeogarh"
+    expect run_command("link r --from -", input: sheet).exit_code == 0
+    scene()
+  })
+}
+
+table Relink | arguments: Str                    | villages: Str {
+  splitting  | "link r Rampur Rampoor"           | "Devgarh\tDeogarh\nRampur\tRaampur\tRampoor\tRampura\n"
+  merging    | "link r Devgarh Rampur"           | "Devgarh\tDeogarh\tRaampur\tRampur\tRampura\n"
+  unlinking  | "unlink r Deogarh Rampura"        | "Rampur\tRaampur\n"
+  removing   | "remove r Raampur Rampur Rampura" | "Devgarh\tDeogarh\n"
+}
+
+const link_reads: List<Text> = ["list r", "villages r", "check r"]
+
+test "names and links are saved together or not at all, whatever fails" with scenarios {
+  change = each(Relink.all)
+  with_full_villages(() => check_all_or_nothing(change.arguments, reads: link_reads))
+}
+
+test "a typist who links takes turns with one who changes the same village" with scenarios {
+  other = each(Relink.all)
+  with_full_villages(() => {
+    check_concurrent(Relink.splitting.arguments, other.arguments, reads: link_reads)
+  })
+}
+
+test "blocks from before a change never give a wrong village" with scenarios {
+  change = each(Relink.all)
+  with_full_villages(() => {
+    older = read_pages()
+    expect run_command(change.arguments).exit_code == 0
+    right = CommandResult { stdout: change.villages }
+    expect run_command("villages r") == right
+    for mixed in mixtures(read_pages(), older) {
+      scenarios.write_file("r/pages", mixed)
+      expect is_damage(run_command("check r"))
+      answer = run_command("villages r")
+      expect answer == right or is_damage(answer)
+    }
+  })
+}

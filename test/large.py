@@ -2,6 +2,7 @@
 """Runs the built program on a large register, with real kills and several typists at once."""
 import os
 import random
+import shutil
 import subprocess
 import time
 from concurrent.futures import ThreadPoolExecutor
@@ -69,24 +70,77 @@ def test_large_register():
         assert comparisons < len(staying) / 3, summary
 
 
+def village_lines(officials):
+    variants = {}
+    for variant in sorted(officials):
+        variants.setdefault(officials[variant], []).append(variant)
+    return ["\t".join([official, *variants[official]]) for official in sorted(variants)]
+
+
+def run_within(seconds, *arguments, names=()):
+    """Limits the processor's time, which depends little on what else the machine is doing."""
+    before = sum(os.times()[2:4])
+    lines = run(*arguments, names=names)
+    assert sum(os.times()[2:4]) - before < seconds, arguments
+    return lines
+
+
+def test_half_the_names_linked():
+    *names, new = villages(100_001)
+    run("init", "unlinked")
+    run("add", "unlinked", "--from", "-", names=names)
+    for village_count in [50_000, 1]:
+        folder = shutil.copytree("unlinked", f"linked-{village_count}")
+        officials = {name: names[at % village_count] for at, name in enumerate(names[50_000:])}
+        rows = [f"{official}\t{variant}" for variant, official in officials.items()]
+        run_within(10, "link", folder, "--from", "-", names=rows)
+
+        found = run_within(0.2, "find", folder, names[-1])
+        assert found[0] == f"0\t{names[-1]}\t{officials[names[-1]]}"
+        run_within(0.2, "link", folder, names[0], new)
+        officials[new] = names[0]
+        for command, variant in [("unlink", names[-1]), ("remove", names[-2])]:
+            run_within(0.2, command, folder, variant)
+            del officials[variant]
+
+        run("check", folder)
+        assert run("villages", folder) == village_lines(officials)
+
+
+def kill_once_journaled(command, folder, names):
+    typist = subprocess.Popen([PROGRAM, command, folder, *names], stdout=subprocess.DEVNULL)
+    while typist.poll() is None and not os.path.exists(f"{folder}/journal"):
+        pass
+    time.sleep(rng.random() / 1000)
+    typist.kill()
+    typist.wait()
+
+
 def test_kills_during_commits():
     names = villages(12_000)
     run("init", "killed", "--page-entries", "4")
     on_file = []
     for start in range(0, len(names), 1000):
         batch = names[start : start + 1000]
-        typist = subprocess.Popen([PROGRAM, "add", "killed", *batch], stdout=subprocess.DEVNULL)
-        while typist.poll() is None and not os.path.exists("killed/journal"):
-            pass
-        time.sleep(rng.random() / 1000)
-        typist.kill()
-        typist.wait()
+        kill_once_journaled("add", "killed", batch)
 
         # The journal had been saved, so the whole batch is there.
         on_file += batch
         expect_exactly("killed", on_file)
         run("add", "killed", batch[0])
         assert not os.path.exists("killed/journal")
+
+
+def test_kills_during_links():
+    official, *names = villages(3001)
+    run("init", "killed-links", "--page-entries", "4")
+    run("add", "killed-links", official)
+    for end in range(500, len(names) + 1, 500):
+        kill_once_journaled("link", "killed-links", [official, *names[end - 500 : end]])
+        expect_exactly("killed-links", [official, *names[:end]])
+        assert run("villages", "killed-links") == ["\t".join([official, *sorted(names[:end])])]
+        run("link", "killed-links", official, official)
+        assert not os.path.exists("killed-links/journal")
 
 
 def test_typists_at_once():
@@ -103,5 +157,7 @@ def test_typists_at_once():
 
 
 test_large_register()
+test_half_the_names_linked()
 test_kills_during_commits()
+test_kills_during_links()
 test_typists_at_once()
