@@ -5,7 +5,7 @@ import ./distance
 import ./model { Pages }
 import ./names { Name }
 import ./page { Address }
-import ./pager { Pager }
+import ./pager { Pager, file_is_faithful, index_is_faithful }
 import ./tree
 
 pub data Census { names: Size, pages: Size, levels: Int }
@@ -18,6 +18,12 @@ spec fn has_read_from(stored: Pages) -> Bool {
 pub fn check(register: Pager) -> Census {
   // A register that passes is all that the claims about adding, removing and searching ask for.
   claim if succeeds and has_read_from(register.pages) { register.is_sound() }
+  claim if succeeds
+      and has_read_from(register.pages)
+      and file_is_faithful()
+      and index_is_faithful() {
+    register.is_soundly_linked()
+  }
 
   summary = register.summary
   var pages = List<Address>()
@@ -34,26 +40,40 @@ pub fn check(register: Pager) -> Census {
 
 // The tree has passed by now, so it can be trusted to say what's on file.
 fn check_links(register: Pager) {
+  claim if succeeds and index_is_faithful() { register.links.are_flat() }
+  claim if succeeds and register.is_sound() and file_is_faithful() and index_is_faithful() {
+    register.links.are_among(register.on_file())
+  }
+
   found = register.all_links()
   linked = found.map(link => link.variant) + found.map(link => link.official)
   on_file = tree.on_file_among(register, linked)
-  for name in linked {
-    if not on_file.has(name) {
-      fail Error.damaged("{name.spelling} is linked, but isn't on file")
-    }
-
-    if name.is_legacy() {
-      fail Error.damaged("{name.spelling} is linked, but is a legacy name")
-    }
-  }
-
-  officials = Set.of(found.map(link => link.official))
-  var variants = Set<Name>()
+  officials = Map.of(found, link => (link.variant, link.official))
   for link in found {
-    if officials.has(link.variant) or not variants.add(link.variant) {
-      fail Error.damaged("{link.variant.spelling} is a variant, but has another link")
-    }
+    check_linked(link.variant, on_file)
+    check_linked(link.official, on_file)
+    if officials.has(link.official) { fail has_another_link(link.official) }
+    if officials[link.variant] != link.official { fail has_another_link(link.variant) }
   }
+
+  prove every link in found { on_file.has(link.variant) and on_file.has(link.official) }
+  prove if register.is_sound() and file_is_faithful() {
+    every name in on_file { register.on_file().has(name) }
+  }
+}
+
+fn check_linked(name: Name, on_file: Set<Name>) {
+  if not on_file.has(name) {
+    fail Error.damaged("{name.spelling} is linked, but isn't on file")
+  }
+
+  if name.is_legacy() {
+    fail Error.damaged("{name.spelling} is linked, but is a legacy name")
+  }
+}
+
+fn has_another_link(variant: Name) -> Error {
+  :damaged("{variant.spelling} is a variant, but has another link")
 }
 
 // Returns the letters of every name beneath the page.

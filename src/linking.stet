@@ -2,7 +2,7 @@
 import ./filed { Filed }
 import ./links { Link, Links }
 import ./names { Name, Problem, ValidName }
-import ./pager { Pager }
+import ./pager { Pager, file_is_faithful, index_is_faithful }
 import ./tree
 
 pub data Row { official: ValidName, names: List<ValidName> }
@@ -75,6 +75,9 @@ pub type Fate = unlinked(Name) | not_a_variant(Name) | not_on_file
 
 // Returns what became of each name in turn.
 pub fn unlink(edit register: Pager, batch: [Name]) -> List<Fate> {
+  claim if (old register).is_soundly_linked() { register.is_soundly_linked() }
+  claim register.on_file() == (old register).on_file()
+
   on_file = filed.look_up(register, batch)
   dropped = register.links_at(:variant, batch.filter_map(typed => on_file.get(typed)))
   register.change_links(dropped, [])

@@ -1,7 +1,8 @@
-// What it means for a register's pages to be sound. Only claims use this, and it's never built.
+// What it means for a register to be sound. Only claims use this, and it's never built.
 part proofs/model
 
 import ./distance { edits }
+import ./links { Link }
 import ./names { Name }
 import ./page { Address, Entry, Page }
 
@@ -158,4 +159,45 @@ pub spec fn Pages.leaves_alone(self, entries: [Entry], later: Pages) -> Bool {
   })
     and later.names_in(entries) == @names_in(entries)
     and later.addresses_in(entries) == @addresses_in(entries)
+}
+
+// All of a register's links, whether or not they've been read.
+pub spec type AllLinks { links: List<Link> }
+
+pub spec fn AllLinks.new() -> AllLinks {
+  claim every link: Link { not result.has(link) }
+
+  AllLinks { links: [] }
+}
+
+pub spec fn AllLinks.has(self, link: Link) -> Bool {
+  opaque
+  @links.has(link)
+}
+
+pub spec fn AllLinks.changed(self, dropped: [Link], made: [Link]) -> AllLinks {
+  opaque
+
+  claim every link: Link {
+    result.has(link) == (made.has(link) or (@has(link) and not dropped.has(link)))
+  }
+
+  AllLinks { links: @links.filter(link => not dropped.has(link)) + made }
+}
+
+// Every variant has just one official name, which isn't a variant.
+pub spec fn AllLinks.are_flat(self) -> Bool {
+  every link: Link {
+    every other: Link {
+      if @has(link) and @has(other) {
+        other.variant != link.official and (other.variant != link.variant or other == link)
+      }
+    }
+  }
+}
+
+pub spec fn AllLinks.are_among(self, on_file: [Name]) -> Bool {
+  every link: Link {
+    if @has(link) { on_file.has(link.variant) and on_file.has(link.official) }
+  }
 }

@@ -3,7 +3,7 @@ import bytes { Bytes }
 import ./blocks { Error }
 import ./link_index
 import ./links { End, Link }
-import ./model { Pages }
+import ./model { AllLinks, Pages }
 import ./names { Name }
 import ./page { Address, Page }
 import ./records { Records }
@@ -22,12 +22,13 @@ Summary is Bytes { is_saved = true }
 
 const summary_id = records.first_id
 
-// `pages` can't affect a run, so a claim about a Pager holds for any pages that fit its file.
+// `pages` and `links` can't affect a run, so a claim about a Pager holds for any that fit its file.
 pub type Pager {
   pub summary: Summary,
   records: Records,
   changed: Map<Address, Frozen<Page>>,
   pub readonly pages: ProofOnly<Pages> = proof_only(Pages()),
+  pub readonly links: ProofOnly<AllLinks> = proof_only(AllLinks()),
 }
   claim every address, contents in @changed { @pages.at(address) == :holds(contents.value) }
 
@@ -37,6 +38,21 @@ pub spec fn file_is_faithful() -> Bool {
   (every Pager.read(pager, address) returned found {
     if pager.pages.at(address) is :holds(contents) { found.value == contents }
   }) and every Pager.allocate(pager, _) returned address { pager.pages.at(address) is :free }
+}
+
+// What the claims about links assume of their index, which is also only tested: it finds exactly
+// the links that were made and haven't been dropped.
+pub spec fn index_is_faithful() -> Bool {
+  (every Pager.links_at(pager, end, sought) returned found {
+    every link: Link {
+      found.has(link)
+        == (pager.links.has(link)
+          and any name in sought { name.letters == link.name_at(end).letters })
+    }
+  })
+    and every Pager.all_links(pager) returned found {
+      every link: Link { found.has(link) == pager.links.has(link) }
+    }
 }
 
 pub spec fn Pager.is_tree(self) -> Bool { @pages.is_tree(@summary.root, page.root_representative) }
@@ -49,9 +65,13 @@ pub spec fn Pager.is_sound(self) -> Bool {
     and @summary.name_count == @on_file().size
 }
 
+pub spec fn Pager.is_soundly_linked(self) -> Bool {
+  @is_sound() and @links.are_flat() and @links.are_among(@on_file())
+}
+
 // Starts an empty register, which exists once it's committed.
 pub fn create(folder: Path, capacity: Capacity) -> Pager {
-  claim if succeeds { result.is_sound() and result.on_file().is_empty() }
+  claim if succeeds { result.is_soundly_linked() and result.on_file().is_empty() }
 
   var store = records.open(folder, :create)
   _ = store.add()  // The summary comes first.
@@ -131,6 +151,13 @@ pub fn Pager.all_links(self) -> List<Link> {
 
 // The links share the names' file, so one commit saves both.
 pub fn Pager.change_links(edit self, dropped: [Link], made: [Link]) {
+  claim identical(@links, (old @links).changed(dropped, made))
+
+  // It leaves alone all that a search goes by.
+  claim identical(@pages, old @pages)
+    and @summary == Summary { ..old @summary, link_root: @summary.link_root }
+
+  @links = proof_only(@links.changed(dropped, made))
   @summary.link_root =
     link_index.change(edit @records, @summary.link_root, @summary.capacity, dropped, made)
 }

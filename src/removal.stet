@@ -1,9 +1,10 @@
 // Works out which names a typist means to remove, and which of those may go. A legacy name that's
 // given just as it's listed comes before the look-alike that has its visible letters.
 import ./links { Link }
+import ./model { AllLinks }
 import ./names { Name, Problem }
-import ./pager { Pager, file_is_faithful }
-import ./tree { Spellings }
+import ./pager { Pager, file_is_faithful, index_is_faithful }
+import ./tree { Spellings, has_letters }
 
 // It means the first legacy form that's on file, or else the usual name.
 pub data Request { legacy_forms: List<Name>, usual: Name? }
@@ -75,6 +76,23 @@ pub type Fate = removed(Text) | has_variants(Text) | not_on_file
 
 // Takes names off file with their links, and returns what became of each in turn.
 pub fn remove(edit register: Pager, batch: [Name]) -> List<Fate> {
+  spec was = old register
+  claim if succeeds and was.is_soundly_linked() and file_is_faithful() and index_is_faithful() {
+    register.is_soundly_linked() and every name: Name {
+      register.on_file().has(name)
+        == (was.on_file().has(name)
+          and (not has_letters(batch, name.letters) or is_official(register.links, name.letters)))
+    }
+  }
+
+  // Only the links of the batch's own variants go.
+  claim if succeeds and index_is_faithful() {
+    every link: Link {
+      register.links.has(link)
+        == (was.links.has(link) and not has_letters(batch, link.variant.letters))
+    }
+  }
+
   dropped = register.links_at(:variant, batch)
   staying = officials_left(register.links_at(:official, batch), Set.of(dropped))
   register.change_links(dropped, [])
@@ -82,14 +100,19 @@ pub fn remove(edit register: Pager, batch: [Name]) -> List<Fate> {
   fates(batch, staying, removed)
 }
 
+spec fn is_official(all: AllLinks, letters: [Char]) -> Bool {
+  any link: Link { all.has(link) and link.official.letters == letters }
+}
+
 // The official names of those links that aren't dropped.
 fn officials_left(found: [Link], dropped: Set<Link>) -> Spellings {
-  var left = Spellings()
-  for link in found {
-    if not dropped.has(link) { left[link.official.letters] = link.official.spelling }
+  claim every letters: List<Char> {
+    result.has(letters)
+      == any link in found { not dropped.has(link) and link.official.letters == letters }
   }
 
-  left
+  left = found.filter(link => not dropped.has(link))
+  Map.of(left, link => (link.official.letters, link.official.spelling))
 }
 
 // `removed` has the tree's answer for each name that isn't staying.

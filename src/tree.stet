@@ -18,6 +18,10 @@ pub fn add(edit register: Pager, batch: [Name]) -> List<Text?> {
       and are_added(had, batch, result, register.on_file())
   }
 
+  // No split touches a link.
+  claim identical(register.links, old register.links)
+    and register.summary.link_root == old register.summary.link_root
+
   // No legacy name gets a second copy of its spelling.
   claim if succeeds and was_sound and file_is_faithful() {
     every at, found in result {
@@ -95,6 +99,10 @@ pub fn remove(edit register: Pager, batch: [Name]) -> List<Text?> {
       and are_reported_as_removed(had, batch, result)
   }
 
+  // No link is touched, even if a representative goes.
+  claim identical(register.links, old register.links)
+    and register.summary.link_root == old register.summary.link_root
+
   var removed = List<Name>()
   wanted = letters_of(batch)
   _ = remove_beneath(
@@ -161,9 +169,20 @@ pub fn on_file_among(register: Pager, sought: [Name]) -> Set<Name> {
 
 // The spellings that are on file with the letters of these names.
 pub fn spellings_among(register: Pager, sought: [Name]) -> Spellings {
+  claim if succeeds and register.is_sound() and file_is_faithful() {
+    are_spellings_among(result, register.on_file(), sought)
+  }
+
   var found = Spellings()
   look_up(register, register.summary.root, letters_of(sought), edit found)
   found
+}
+
+pub spec fn are_spellings_among(found: Spellings, on_file: [Name], sought: [Name]) -> Bool {
+  (every letters, spelling in found { on_file.has(Name { spelling, letters }) })
+    and every name in on_file {
+      if has_letters(sought, name.letters) { found.has(name.letters) }
+    }
 }
 
 // Every name on file, in order of its letters.
