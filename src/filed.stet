@@ -1,12 +1,21 @@
 // Says which name on file a typed name means, just as `add` would report it.
 import ./names { Name }
-import ./pager { Pager }
+import ./pager { Pager, file_is_faithful }
 import ./tree { Spellings }
 
 // This only knows about the names that were looked up.
 pub type Filed { spellings: Spellings, legacy: Set<Name> }
 
+pub spec fn Filed.agrees_with(self, on_file: [Name], typed: [Name]) -> Bool {
+  tree.are_spellings_among(@spellings, on_file, typed)
+    and every form in @legacy { on_file.has(form) }
+}
+
 pub fn look_up(register: Pager, typed: [Name]) -> Filed {
+  claim if succeeds and register.is_sound() and file_is_faithful() {
+    result.agrees_with(register.on_file(), typed)
+  }
+
   Filed {
     spellings: tree.spellings_among(register, typed),
     legacy: tree.on_file_among(

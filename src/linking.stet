@@ -1,9 +1,12 @@
 // Links names to official ones. A whole command is planned in memory before anything is changed.
+part proofs/linking
+
 import ./filed { Filed }
 import ./links { Link, Links }
+import ./model { AllLinks }
 import ./names { Name, Problem, ValidName }
 import ./pager { Pager, file_is_faithful, index_is_faithful }
-import ./tree
+import ./tree { has_letters }
 
 pub data Row { official: ValidName, names: List<ValidName> }
 pub type Step = added(Name) | linked(Link) | unchanged(Name)
@@ -23,37 +26,111 @@ pub fn parse_line(typed: [u8]) -> Row {
 }
 
 pub fn link(edit register: Pager, rows: [Row]) -> List<Step> {
+  spec was = old register
+  claim if succeeds and was.is_soundly_linked() and file_is_faithful() and index_is_faithful() {
+    register.is_soundly_linked() and every name in was.on_file() { register.on_file().has(name) }
+  }
+
+  // Two names that were one village still are.
+  claim if succeeds and was.is_soundly_linked() and file_is_faithful() and index_is_faithful() {
+    was.links.stay_together_in(register.links)
+  }
+
   joining: List<Name> = rows.flat_map(row => row.names)
   typed: List<Name> = rows.map(row => row.official) + joining
 
   // A village's variants are only read if they may have to move.
-  known = Set.of(register.links_at(:variant, typed) + register.links_at(:official, joining))
-  var plan = Plan { filed: filed.look_up(register, typed), links: Links.of(known) }
-  for at, row in rows {
-    plan.follow(row) catch reason { fail Refusal { row: at, reason } }
+  known = register.links_at(:variant, typed) + register.links_at(:official, joining)
+  before = Map.of(known, each => (each.variant, each.official))
+  var plan = Plan {
+    filed: filed.look_up(register, typed),
+    links: Links.of(before),
+    start: proof_only(
+      Start { on_file: was.on_file(), links: was.links, typed, joining, known: before }
+    ),
   }
 
-  _ = tree.add(edit register, plan.added)
-  planned = plan.links.all()
-  register.change_links(known.difference(planned).keys(), planned.difference(known).keys())
+  spec start = plan.start
+  spec is_trusted = was.is_soundly_linked() and file_is_faithful() and index_is_faithful()
+  prove if is_trusted { start.is_sound() }
+  prove if is_trusted { plan.has_sound_names() }
+  proof if is_trusted { starting(plan) }
+  prove every row in rows { start.covers(row) }
+  plan.follow_all(rows)
+
+  tree.add_new(edit register, plan.added)
+  after = plan.links.officials
+  register.change_links(only_in(before, after), only_in(after, before))
+  proof if is_trusted and file_is_faithful() {
+    carrying_out(plan, register.links, register.on_file())
+  }
+
   plan.steps
 }
 
-type Plan { filed: Filed, links: Links, added: List<ValidName> = [], steps: List<Step> = [] }
+// The links that the first has and the second doesn't.
+fn only_in(first: Map<Name, Name>, second: Map<Name, Name>) -> List<Link> {
+  claim every each: Link {
+    result.has(each) == (has_link(first, each) and not has_link(second, each))
+  }
+
+  first
+    .map((variant, official) => Link { variant, official })
+    .filter(each => second.get(each.variant) != each.official)
+}
+
+type Plan {
+  filed: Filed,
+  links: Links,
+  added: List<ValidName> = [],
+  steps: List<Step> = [],
+  start: ProofOnly<Start>,
+}
+
+fn Plan.follow_all(edit self, rows: [Row]) {
+  claim identical(@start, old @start)
+  claim if succeeds and (old self).is_sound() and (every row in rows { @start.covers(row) }) {
+    @is_sound()
+  }
+
+  for at, row in rows {
+    @follow(row) catch reason { fail Refusal { row: at, reason } }
+  }
+}
 
 fn Plan.follow(edit self, row: Row) {
+  claim identical(@start, old @start)
+  claim if succeeds and (old self).is_sound() and @start.covers(row) { @is_sound() }
+
   given = @on_file(row.official) else fail Reason.not_on_file(row.official)
-  official = @links.official_of(given) else given
-  for typed in row.names { @join(@on_file(typed) else @add(typed), official) }
+  official = copy @links.officials.get(given) else given
+  for typed in row.names {
+    invariant identical(@start, old @start)
+    invariant if (old self).is_sound() and @start.covers(row) {
+      @is_sound() and @can_lead(official)
+    }
+
+    name = @on_file(typed) else @add(typed)
+    @join(name, official)
+  }
 }
 
 fn Plan.on_file(self, typed: Name) -> Name? {
   name = try @filed.get(typed)
-  if name.is_legacy() { fail Reason.legacy(name) }
+
+  // Only a legacy name is reported for one with other letters.
+  if name.letters != typed.letters { fail Reason.legacy(name) }
   name
 }
 
 fn Plan.add(edit self, name: ValidName) -> Name {
+  claim result == name and @added == old @added + [name]
+  claim if (old self).has_sound_names()
+      and has_letters(@start.typed, name.letters)
+      and (old @filed).get(name) is none {
+    @has_sound_names()
+  }
+
   @filed.add(name)
   @added.push(name)
   @steps.push(:added(name))
@@ -61,7 +138,14 @@ fn Plan.add(edit self, name: ValidName) -> Name {
 }
 
 fn Plan.join(edit self, name: Name, official: Name) {
-  current = @links.official_of(name) else name
+  claim if succeeds
+      and (old self).has_sound_links()
+      and (old self).can_move(name)
+      and (old self).can_lead(official) {
+    @has_sound_links() and @can_lead(official)
+  }
+
+  current = copy @links.officials.get(name) else name
   if current == official {
     @steps.push(:unchanged(name))
   } else if current == name {

@@ -14,31 +14,77 @@ pub fn Link.name_at(self, end: End) -> read Name {
 }
 
 // Some links in memory, which can be found by either end.
-pub type Links { officials: Map<Name, Name> = Map(), variants: Map<Name, List<Name>> = Map() }
+pub type Links {
+  pub readonly officials: Map<Name, Name> = Map(),  // Each variant's official name.
+  variants: Map<Name, List<Name>> = Map(),
+}
+  claim every variant, official in @officials {
+    @variants.get(official) is some(own) and own.has(variant)
+  }
+  claim every official, own in @variants {
+    every variant in own { @officials.get(variant) == official }
+  }
 
-pub fn Links.of(found: Set<Link>) -> Links {
+pub fn Links.of(officials: Map<Name, Name>) -> Links {
+  claim every name: Name { result.officials.get(name) == officials.get(name) }
+
   var links = Links {}
-  for link in found { links.put(link.variant, link.official) }
+  for variant, official in officials {
+    invariant every name: Name {
+      links.officials.get(name) == if _rest.has(name) { none } else { officials.get(name) }
+    }
+
+    links.put(variant, official)
+  }
+
   links
 }
-
-pub fn Links.all(self) -> Set<Link> {
-  Set.of(@officials.map((variant, official) => Link { variant, official }))
-}
-
-pub fn Links.official_of(self, variant: Name) -> Name? { copy @officials.get(variant) }
 
 // Makes a name, and any variants of its own, variants of `official`. Returns that name, and then
 // the others in order of their letters.
 pub fn Links.merge(edit self, name: Name, official: Name) -> List<Name> {
-  var moving = @variants.swap_remove(name) else []
-  moving.sort_by(variant => variant.letters[..])
-  moving.insert(0, name)
-  for variant in moving { @put(variant, official) }
+  require not @officials.has(name)
+  claim every other: Name {
+    @officials.get(other)
+      == if other == name or (old @officials).get(other) == name {
+        some(official)
+      } else {
+        (old @officials).get(other)
+      }
+  }
+
+  moving = [name] + @take_variants(name).sorted_by(variant => variant.letters[..])
+  spec others = @officials
+  for at, variant in moving {
+    invariant every other: Name {
+      @officials.get(other)
+        == if moving[..at].has(other) { some(official) } else { others.get(other) }
+    }
+
+    @put(variant, official)
+  }
+
   moving
 }
 
+fn Links.take_variants(edit self, official: Name) -> List<Name> {
+  claim every name: Name {
+    result.has(name) == ((old @officials).get(name) == official)
+      and @officials.get(name) == if result.has(name) { none } else { (old @officials).get(name) }
+  }
+
+  own = @variants.swap_remove(official) else []
+  for variant in own { @officials.swap_remove(variant) }
+  own
+}
+
 fn Links.put(edit self, variant: Name, official: Name) {
+  proved require not @officials.has(variant) or @officials.get(variant) == official
+  claim every name: Name {
+    @officials.get(name)
+      == if name == variant { some(official) } else { (old @officials).get(name) }
+  }
+
   @officials[variant] = official
   @variants.get_or_insert(official, []).push(variant)
 }

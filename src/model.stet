@@ -201,3 +201,15 @@ pub spec fn AllLinks.are_among(self, on_file: [Name]) -> Bool {
     if @has(link) { on_file.has(link.variant) and on_file.has(link.official) }
   }
 }
+
+// Each variant keeps its official name, or else they've both become variants of another.
+pub spec fn AllLinks.stay_together_in(self, later: AllLinks) -> Bool {
+  every link: Link {
+    if @has(link) and not later.has(link) {
+      any official: Name {
+        later.has(Link { variant: link.variant, official })
+          and later.has(Link { variant: link.official, official })
+      }
+    }
+  }
+}

@@ -88,6 +88,28 @@ spec fn reported_as_added(batch: [Name], earlier: [Text?]) -> [Name] {
   reported_as_added(batch, earlier[..at]) + if earlier[at] is none { [batch[at]] } else { [] }
 }
 
+// Adds names that the caller has already looked up and found to be new.
+pub fn add_new(edit register: Pager, batch: [Name]) {
+  spec had = (old register).on_file()
+  spec can_add = (old register).is_sound() and (had + batch).all_distinct(name => name.letters)
+  claim if succeeds and can_add and file_is_faithful() {
+    register.is_sound() and is_permutation(register.on_file(), had + batch)
+  }
+
+  claim identical(register.links, old register.links)
+    and register.summary.link_root == old register.summary.link_root
+
+  for at, name in batch {
+    invariant if can_add and file_is_faithful() {
+      register.is_tree()
+        and is_permutation(register.on_file(), had + batch[..at])
+        and register.summary.name_count == had.size + at
+    }
+
+    insert(edit register, name)
+  }
+}
+
 // Returns, for each name in turn, the spelling that was removed, or none if it wasn't on file.
 pub fn remove(edit register: Pager, batch: [Name]) -> List<Text?> {
   spec had = (old register).on_file()
