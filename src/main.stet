@@ -108,6 +108,9 @@ fn report(exit_code: u8, message: Str) -> u8 {
 }
 
 fn run(command: Command) -> Outcome {
+  // A command's names and links can't be saved apart.
+  claim blocks.BlockFile.commit.calls.size <= 1
+
   match command {
     :init(folder, options) => {
       commit(pager.create(folder.path(), options.page_entries))
