@@ -1,6 +1,6 @@
 # Nearest Spelling Tree
 
-`spellings` keeps a register of village names in a folder, and finds the ones on file that are the fewest letter edits from a name that you type.
+`spellings` keeps a register of village names in a folder, and finds the ones on file that are the fewest letter edits from a name that you type. It also records which spellings are one village, and which of them is official.
 
 Build it with `stet build -o tmp/spellings`, and put tmp/spellings on your PATH.
 
@@ -24,40 +24,71 @@ Build it with `stet build -o tmp/spellings`, and put tmp/spellings on your PATH.
 | `init FOLDER` | Starts an empty register. `--page-entries N` sets how many entries fill a page, from 3 to 256, and the default is 64 |
 | `add FOLDER NAME...` | Puts names on file. `--from FILE` reads one from each line, and can be repeated. `-` is standard input |
 | `remove FOLDER NAME...` | Takes names off file. It has `--from` too |
-| `find FOLDER NAME` | Shows the closest 5 names, or `-n N` of them, each after its number of edits. Ties are in order of their letters |
+| `link FOLDER OFFICIAL NAME...` | Makes names variants of an official name, and adds those that are new. With `--from FILE` instead, each line is OFFICIAL and its names, with tabs between |
+| `unlink FOLDER NAME...` | Takes variants out of their villages, and leaves them on file. It has `--from` too |
+| `find FOLDER NAME` | Shows the closest 5 names, or `-n N` of them, each after its number of edits, and a variant before its official name. Ties are in order of their letters |
 | `list FOLDER` | Shows every name |
+| `villages FOLDER [NAME]` | Shows each village on a line, with its official name first, or just the village of NAME |
 | `tree FOLDER` | Shows each representative in brackets, with its radius, above what it represents |
-| `check FOLDER` | Reads every page, and checks every recorded distance |
+| `check FOLDER` | Reads every page, and checks every recorded distance and every link |
 
 A name has 100 letters at most. Characters that can't be seen, such as a zero-width space or a soft hyphen, aren't letters, so a name that's pasted with them is the same name. Only the two joiners are kept in its spelling.
 
-It exits with 1 if a name to remove wasn't on file, with 2 for a bad request, and with 3 if the register is damaged or can't be read or written. If only its output can't be written, it exits with 101, and any change has been made.
+It exits with 1 if it printed `not on file`, `not a variant` or `has variants` for a name, with 2 for a bad request, and with 3 if the register is damaged or can't be read or written. If only its output can't be written, it exits with 101, and any change has been made.
 
 Several typists on one machine can use a folder at once, and wait for their turns. Turns may not be kept between machines that share a folder over a network. To back a register up, copy the whole folder while nobody is changing it. To restore one, replace the whole folder while nobody is using it.
+
+## Linking spellings
+A *village* is an *official* name and its *variants*, in any script.
+
+    $ spellings link villages Rampur Rampore रामपुर
+    added: Rampore
+    linked: Rampore -> Rampur
+    linked: रामपुर -> Rampur
+    $ spellings find villages rampor -n 1
+    1	Rampore	Rampur
+    4 comparisons, 1 page read, 4 names on file
+    $ spellings villages villages
+    Rampur	Rampore	रामपुर
+
+If OFFICIAL is a variant, it stands for its own official name. Linking another village's official name brings its variants along. Another village's variant refuses the whole command, so unlink it first. `remove` takes a variant's link with it, but leaves an official name unless the same batch removes all of its variants.
+
+To make a variant the official name, unlink it, and then link the old one to it:
+
+    $ spellings unlink villages Rampore
+    unlinked: Rampore
+    $ spellings link villages Rampore Rampur
+    linked: Rampur -> Rampore
+    linked: रामपुर -> Rampore
 
 ## Cleaning out look-alike, blank and overlong names
 Earlier builds took invisible characters for letters, and names of any length. Those *legacy names* stay as they were filed. Give one to `remove` exactly as `list` shows it, and it takes off that one and leaves its look-alike. You can't type what you can't see, so use the listing's own lines:
 
-1. Save the lines that have an invisible character or are too long. This needs a UTF-8 locale and a recent GNU grep. You can also save the whole listing, and delete the other lines in an editor.
+1. Save the lines that have an invisible character or are too long, **apart from linked names**. A linked name is never a legacy one, and removing it would lose its link. Nobody should link names from now until the last step. This needs a UTF-8 locale and a recent GNU grep. You can also leave out the last grep, and delete the other lines in an editor.
 
-       spellings list villages | grep -P '\p{Default_Ignorable_Code_Point}|.{101}' > suspects.txt
+       spellings villages villages | tr '\t' '\n' > linked.txt
+       spellings list villages | grep -vxFf linked.txt | grep -P '\p{Default_Ignorable_Code_Point}|.{101}' > suspects.txt
 
 2. Remove them, **just once**. When a legacy name has gone, the same line means its look-alike.
 
        spellings remove villages --from suspects.txt
 
-3. Delete the overlong lines from suspects.txt, and add the rest again. A name that had no look-alike comes back clean, and blank lines are skipped. Don't leave this out, since step 1 also picks good names that have a joiner.
+3. Delete the overlong lines from suspects.txt, and add the rest again. A name that had no look-alike comes back clean, and blank lines are skipped. Don't leave this out, since step 1 also picks good names that have a joiner and no links.
 
        spellings add villages --from suspects.txt
 
 ## How it works
 The register is an M-tree. Each page has a representative, and a radius, which is the greatest number of edits from that to a name beneath it. A new name goes under the closest representative, and a full page splits around two of its own entries. If a query is 7 edits from a representative whose radius is 2, no name beneath it is closer than 5, so a search that has enough closer names never reads that page.
 
-The file `pages` holds the tree, in blocks with checksums. It ends with a ledger of those checksums, so that an older version of a block is noticed too. A change is saved whole in the file `journal` before it touches `pages`. After a crash, readers see the change through the journal, and the next `add` or `remove` finishes copying it.
+The links are in a B+ tree of their own, where each is entered under both of its names. A search doesn't use it, and nor does a split.
 
-In src/, names reads what was typed, removal works out which names to take off, blocks, records and pager store the pages, tree and split change them, search and shortlist answer a query, and model says what the claims mean by sound.
+The file `pages` holds both trees, in blocks with checksums. It ends with a ledger of those checksums, so that an older version of a block is noticed too. A change is saved whole in the file `journal` before it touches `pages`. After a crash, readers see the change through the journal, and the next change finishes copying it.
+
+In src/, names reads what was typed, removal works out which names to take off, blocks, records and pager store the pages, tree and split change them, search and shortlist answer a query, and model says what the claims mean by sound. For links, filed finds the names that were meant, linking plans a change, link_index stores it, and villages reads it back.
 
 With 650,000 made-up names, the register took 29 MB and 35 s to load. One `find` then took 0.1 s and compared 13% of the names, and one `add` or `remove` took 0.05 s. Asking for every name as a match took 0.7 s.
+
+With 100,000 names, linking half of them to the others took 0.7 s, and the register grew from 4 MB to 12 MB. One `find`, `link`, `unlink` or `remove` then took 0.02 s at most, as it did with all of those variants in one village. Moving that whole village took 0.4 s.
 
 ## What's proved
 A register is *sound* if every recorded distance is true, every radius is exact, no page or name is in the tree twice, and the count of names is right.
@@ -71,23 +102,29 @@ A register is *sound* if every recorded distance is true, every radius is exact,
 - Removing names, even representatives, takes off just those, and reports each one that was on file.
 - In a sound register, a search returns exactly the closest names, with the right edits and with ties in order of their letters. So no skipped branch could have helped. A listing has every name once, in order.
 - A search reports as many comparisons and pages as it really made and read.
+- Every variant is on file and has exactly one official name, which is on file and isn't a variant. That's true of a new register and of one that passes `check`. `link`, `unlink` and `remove` keep it true, and keep the register sound.
+- Adding names, with any splits, changes no link. `remove` drops just the links of the variants in its batch, and of that batch it leaves just the names that still have a variant.
+- `link` and `unlink` take no name off file. After a `link`, names that were one village still are.
+- Changing links leaves the pages of names as they were, so it can't change a search's answer.
+- A command commits at most once, so it can't save its names and its links separately.
 - Dividing a full page's entries in two loses and repeats none, and each half's representative is one of its own entries.
 - `pages` is only written once a journal is saved with every block that the change wrote. It's only written with those blocks, each in its place, and the journal stays until all of them are on the disk. `init` needs no journal, since it saves a whole new file.
 - A command takes its turn before it reads the register, and only readers share a turn. That the turn lasts until the command is done is only tested.
 
-The proofs about the tree stop at the file. They assume that a page reads back as it was put, and that a new page gets an address that isn't in use. They're also only about work that finishes, and don't say that it will.
+The proofs about the tree stop at the file. They assume that a page reads back as it was put, and that a new page gets an address that isn't in use. Those about links also assume that the index finds exactly the links that were made and haven't been dropped. They're all only about work that finishes, and don't say that it will.
 
 ## What's only tested
-- Those two assumptions, on generated changes with commits between them.
+- Those three assumptions, on generated changes with commits between them.
+- Which links `link` makes or refuses, which `unlink` drops, and what `villages` and `find` show of them. Generated commands are compared with a plain register. That a legacy name is never linked is tested by examples, and `check` looks for one.
 - That adding, removing and searching do finish, that `check` passes a sound register, that no page is overfull and that no block is lost. Generated changes are compared with a plain list, and audited after each step.
-- That a kill, a power cut or a failing disk leaves all of a change or none, and that typists who act at once take turns, even at `init`. Both are simulated at each file operation, and test/large.py tries real kills and real typists.
+- That a kill, a power cut or a failing disk leaves all of a change or none, links included, and that typists who act at once take turns, even at `init`. Both are simulated at each file operation, and test/large.py tries real kills and real typists.
 - That a change only waits for the searches that had begun, however many more come.
 - That a search does skip most of a large register, and is quick however many matches are asked for.
 - That every name can be removed as it's listed, on a register that an earlier build made.
 - The rest of turning typed text into letters, such as that spaces alone make none, the layout of the files, and all that's printed.
 
 ## What's checked as it runs
-Each block of the tree is checked against its checksum and the ledger when it's read, the ledger against the header, and a journal against the pages beside it. A command that meets damage exits with 3 and gives no answer. Only `check` reads every block. A change also exits with 3, and saves nothing, if `pages` was replaced while it was being worked out. Tests try blocks that were changed, moved or replaced by older versions, a file that was cut short or to nothing, and a journal from another time or another register.
+Each block of either tree is checked against its checksum and the ledger when it's read, the ledger against the header, and a journal against the pages beside it. A command that meets damage exits with 3 and gives no answer. Only `check` reads every block. A change also exits with 3, and saves nothing, if `pages` was replaced while it was being worked out. Tests try blocks that were changed, moved or replaced by older versions, a file that was cut short or to nothing, and a journal from another time or another register.
 
 These checks can't notice:
 - A whole register that was replaced by an older copy of itself. A folder that has lost both of its files just has no register.
@@ -95,4 +132,6 @@ These checks can't notice:
 - The wrong journal, if the header of `pages` is damaged too, since a power cut can leave it so.
 - A restore that comes in the moment when a change is being saved.
 
-A register from before there were ledgers gets one at its next `add` or `remove`, after which earlier builds can't read it. Until then, each command first does the work of `check`, which misses an older block if the tree is still sound with it.
+A register from before there were links opens with none. After its next change, even one that links nothing, earlier builds take it for damaged, so every typist needs this build.
+
+A register from before there were ledgers gets one at its next change. Until then, each command first does the work of `check`, which misses an older block if the tree is still sound with it.

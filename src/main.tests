@@ -815,3 +815,19 @@ test "blocks from before a change never give a wrong village" with scenarios {
     }
   })
 }
+
+test "cleaning out keeps the links of good names that have a joiner" with scenarios {
+  sheet: List<Text> = ["Ag\u{200d}ra\tKotla", "Rampur\tPuri\tRam\u{200c}poor"]
+  with_legacy_register(() => {
+    expect run_command("add r Ag\u{200d}ra").exit_code == 0
+    expect run_command("link r --from -", input: sheet.join("\n")).exit_code == 0
+    linked = run_command("villages r").stdout.replace("\t", "\n")
+    suspects = listing()
+      .filter(name => name.chars.any(unicode.is_default_ignorable) and not linked.lines().has(name))
+      .join("\n")
+
+    expect run_command("remove r --from -", input: suspects).exit_code == 0
+    expect run_command("add r --from -", input: suspects).exit_code == 0
+    expect run_command("villages r") == printing(sheet)
+  })
+}
