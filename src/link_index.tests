@@ -6,6 +6,7 @@ with Fs, Disk, FileInfo, FileControl = FakeDisk.new()
 
 type SmallCapacity = Int where 3 <= it <= 6
 
+// The claims about links assume this, as `index_is_faithful`.
 test "the index agrees with a plain list" (seed: u32, capacity: SmallCapacity) {
   var rng = random.new(seed), store = records.open("r", :create)
   var root: Address? = none, model = List<Link>()
@@ -23,6 +24,11 @@ test "the index agrees with a plain list" (seed: u32, capacity: SmallCapacity) {
     }
 
     root = change(edit store, root, capacity, dropped, model[kept..])
+    if rng.below(4) == 0 {
+      _ = store.commit()
+      store = records.open("r", :change)
+    }
+
     model.sort_by(link => (link.official.spelling, link.variant.spelling))
     expect read_all(store, root, capacity) == model
     store.check(page_ids(store, root))
