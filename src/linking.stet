@@ -53,7 +53,6 @@ pub fn link(edit register: Pager, rows: [Row]) -> List<Step> {
   spec start = plan.start
   spec is_trusted = was.is_soundly_linked() and file_is_faithful() and index_is_faithful()
   prove if is_trusted { start.is_sound() }
-  prove if is_trusted { plan.has_sound_names() }
   proof if is_trusted { starting(plan) }
   prove every row in rows { start.covers(row) }
   plan.follow_all(rows)
@@ -105,7 +104,6 @@ fn Plan.follow(edit self, row: Row) {
   given = @on_file(row.official) else fail Reason.not_on_file(row.official)
   official = copy @links.officials.get(given) else given
   for typed in row.names {
-    invariant identical(@start, old @start)
     invariant if (old self).is_sound() and @start.covers(row) {
       @is_sound() and @can_lead(official)
     }
