@@ -2,8 +2,8 @@
 
 ## Open questions
 Each has the answer that the program gives today.
-- **May `link` have both names and `--from`, or OFFICIAL alone as an argument?** No, both are bad requests. Otherwise `link FOLDER Rampur --from variants.txt` would succeed and link nothing.
-- **What do `unlink` and `villages` make of a name for which `add` would report a legacy one?** They take it for the legacy name, which has no links, and not for its look-alike.
+- **May `rename` correct a legacy name?** No, it's refused, since rule 11 says that such a name keeps its spelling. Remove it, and add the right one. If NEW is its very spelling, it's `unchanged`.
+- **What if NEW is already on file as another name?** The rename is refused, even within one village, since it would make one name of two. That includes a NEW for which `add` would report a legacy name.
 
 ## Rules that must always hold
 A *legacy name* is one that an earlier build filed with invisible characters among its letters, or with more than 100 letters. A *village* is an *official* name and its *variants*.
@@ -12,11 +12,11 @@ A *legacy name* is one that an earlier build filed with invisible characters amo
 2. Names that are equally close always come in the same order, however they were added.
 3. A search skips a branch only when its recorded distances show that nothing in it could be a match.
 4. Each representative's recorded distance is the greatest number of edits from it to a name beneath it.
-5. Adding or removing a name, even a representative, never hides or repeats another name.
+5. Adding, removing or renaming a name, even a representative, never hides or repeats another name.
 6. A change that was reported is kept. One that's killed, even in a split, happens whole or not at all.
 7. A damaged file is reported, and never answered from as if it were whole.
 8. Putting invisible characters anywhere in a name never changes which names are closest to it, or their edits, and never makes a second name.
-9. Neither `add` nor `link` puts a blank name on file, one of more than 100 letters, or a second copy of a spelling.
+9. None of `add`, `link` and `rename` puts a blank name on file, one of more than 100 letters, or a second copy of a spelling.
 10. Every name that's on file can be removed, though an official name only with or after all of its variants.
 11. A legacy name keeps its spelling and its letters until it's removed, and its register still passes `check`.
 12. Every variant is on file and has exactly one official name, which is on file and isn't a variant.
@@ -24,6 +24,8 @@ A *legacy name* is one that an earlier build filed with invisible characters amo
 14. A command's names and links are saved together or not at all, even if it's killed.
 15. No split, and no removal of a representative, loses or alters another name's link.
 16. A legacy name is never linked.
+17. A rename changes one name's spelling and nothing else. Names that were one village still are.
+18. A rename is saved whole or not at all, even if it's killed.
 
 ## Other rules
 - A letter is one character of the composed name, apart from the invisible ones. So a Devanagari vowel sign, a virama and a space between words are each a letter. Names aren't transliterated, so Rampur is far from रामपुर.
@@ -40,16 +42,19 @@ A *legacy name* is one that an earlier build filed with invisible characters amo
 - A byte-order mark at the start of a line given to `remove` is the name's, if a legacy name is listed just so, and otherwise the file's. So a Notepad list that begins with Puri takes off a legacy Puri that has the mark, and leaves the clean one.
 - Lines in a `--from` file end with LF or CR LF. Blank ones are skipped, unless `remove` finds that very line on file.
 - All the names of one `add`, `remove`, `link` or `unlink` are one change. Adding a name that's on file isn't an error, and a name that isn't on file doesn't stop the others from being removed.
+- `link` refuses names together with `--from`, and OFFICIAL alone as an argument.
 - `link` takes its lines, and the names in each, in turn. OFFICIAL has to be on file by then, and a variant stands for its official name. A NAME is added if it's new, and brings its variants along if it has any.
 - Another village's variant, an OFFICIAL that's blank or isn't on file, or a name for which `add` would report a legacy one refuses the whole `link`.
 - A line given to `link` is refused if it has a line break between two of its names, so rows that end with CR alone never become one village. Quotation marks are letters, as they are for `add`.
 - `unlink` leaves a variant on file. Any other name gives exit 1, and doesn't stop the rest. An official name that loses its last variant has no links.
+- `unlink`, `villages` and `rename` take a name for which `add` would report a legacy one for that legacy name, which has no links, and not for its look-alike. Any other name goes by its visible letters.
+- `rename` refuses a bad OLD or NEW first. Then an OLD that isn't on file gives exit 1, even if NEW is on file.
 - `remove` takes a variant's link with it. An official name stays, with exit 1, unless the same batch removes all of its variants. It's reported as it's on file, each time that the batch has it. A name that's added again has no links.
 - The pages that `find` and `check` count are those of the names, and never those of the links.
 - Only `init` makes a register, so a mistyped folder is an error and not a new register.
 - A `pages` file with no bytes, or a `journal` with no `pages`, is a damaged register. `init` never starts again over a damaged one, so move its files away first.
 - A command only reports damage in the blocks that it reads. If it needs none of the damaged ones, it gives its usual answer.
 - A comparison is one count of the edits between the query and a name or a representative.
-- A removed name that was a representative stays in the file as a signpost, until its page is empty or splits. `tree` shows it, but `find` and `list` never do. Removal doesn't erase a name's bytes for certain.
+- A representative that's removed or renamed keeps its old spelling in the file as a signpost, until its page is empty or splits. `tree` shows it, but `find` and `list` never do. Removal doesn't erase a name's bytes for certain.
 - Empty pages are freed and used again. Thin pages aren't merged, and removing names never shrinks the file.
-- If a change reaches the journal but can't be copied into the pages, as on a full disk, it counts as made, with a warning. After exit code 3 a change may or may not have been made, and it's safe to run it again, unless it removes a legacy name. Then look at `list` first, since a second run would take off the look-alike.
+- If a change reaches the journal but can't be copied into the pages, as on a full disk, it counts as made, with a warning. After exit code 3 a change may or may not have been made, and it's safe to run it again, unless it removes a legacy name. Then look at `list` first, since a second run would take off the look-alike. If a rename had been made, a second run says `not on file` or `unchanged`.
