@@ -11,6 +11,7 @@ import ./names { Problem, ValidName }
 import ./outline
 import ./pager { Pager }
 import ./removal
+import ./renaming
 import ./search
 import ./shortlist
 import ./tree
@@ -23,6 +24,7 @@ type Command =
   | init(folder: cli.File, Init)              // start an empty register
   | add(folder: cli.File, Batch)              // put names on file
   | remove(folder: cli.File, Batch)           // take names off file
+  | rename(folder: cli.File, Correction)      // correct a name's spelling
   | link(folder: cli.File, Rows)              // make names variants of an official name
   | unlink(folder: cli.File, Batch)           // take variants out of their villages
   | find(folder: cli.File, name: Text, Find)  // show the closest names, with their edits
@@ -42,6 +44,11 @@ data Batch {
   where names.size > 0 or from.size > 0, "give a name, or --from FILE",
     from.count(file => file.path() is none) <= 1, "standard input can only be read once"
 
+data Correction {
+  name: Text,       // a name that's on file
+  corrected: Text,  // how to spell it from now on
+}
+
 data Rows {
   official: Text?,
   names: List<Text>,
@@ -58,6 +65,7 @@ data Find {
 Options is cli.Cli { command as "COMMAND" }
 Init is cli.Cli { page_entries as "--page-entries N" }
 Batch is cli.Cli { names as "NAME", from as "--from FILE" }
+Correction is cli.Cli { name as "OLD", corrected as "NEW" }
 
 Rows is cli.Cli {
   official as "OFFICIAL", names as "NAME", from as "--from FILE"
@@ -119,6 +127,11 @@ fn run(command: Command) -> Outcome {
     :add(folder, batch) => add(folder.path(), read_batch(batch, names.parse, names.parse))
     :remove(folder, batch) =>
       remove(folder.path(), read_batch(batch, removal.parse_argument, removal.parse_line))
+    :rename(folder, given) => rename(
+      folder.path(),
+      read_argument(given.name, "the old name", names.parse),
+      read_argument(given.corrected, "the new name", names.parse),
+    )
     :link(folder, rows) => link(folder.path(), read_rows(rows))
     :unlink(folder, batch) => unlink(folder.path(), read_batch(batch, names.parse, names.parse))
     :find(folder, name, options) =>
@@ -159,6 +172,29 @@ fn remove(folder: Path, requests: [removal.Request]) -> Outcome {
 
   commit(register)
   outcome
+}
+
+fn rename(folder: Path, typed: ValidName, corrected: ValidName) -> Outcome {
+  var register = vetted(pager.open_to_change(folder))
+  fate = renaming.rename(edit register, typed, corrected) catch renaming.Refusal(refusal) {
+    message = match refusal {
+      :legacy(name) => "{name.spelling} is a legacy name, so remove it and add the new one"
+      :taken_by(name) => "{name.spelling} is already on file as another name"
+    }
+
+    fail BadInput { message }
+  }
+
+  commit(register)
+  match fate {
+    :renamed(former) => Outcome { lines: ["renamed: {former.spelling} -> {corrected.spelling}"] }
+    :unchanged => Outcome { lines: ["unchanged: {corrected.spelling}"] }
+    :not_on_file => not_on_file(typed)
+  }
+}
+
+fn not_on_file(typed: ValidName) -> Outcome {
+  Outcome { lines: ["not on file: {typed.spelling}"], exit_code: exit_name_skipped }
 }
 
 fn link(folder: Path, sheet: Sheet) -> Outcome {
@@ -230,7 +266,7 @@ fn show_village(folder: Path, typed: ValidName) -> Outcome {
   register = vetted(pager.open_to_read(folder))
   match filed.look_up(register, [typed]).get(typed) {
     some(name) => Outcome { lines: [village_line(villages.of(register, name))] }
-    none => Outcome { lines: ["not on file: {typed.spelling}"], exit_code: exit_name_skipped }
+    none => not_on_file(typed)
   }
 }
 

@@ -32,6 +32,9 @@ for command in add remove find; do
   expect_text err "isn't UTF-8"
 done
 
+expect_exit 2 "$PROGRAM" rename villages Raampur "$(printf 'R\341mpur')"
+expect_text err "the new name isn't UTF-8"
+
 expect_exit 2 "$PROGRAM" find missing Rampur
 expect_text err 'no register'
 
