@@ -766,6 +766,9 @@ test "the commands agree with a plain register" (seed: u32) with scenarios {
       }
 
       expect_same_as(plain, batch[0])
+      corrected = crowded_word(edit rng)
+      expect run_command("rename r {batch[0]} {corrected}") == plain.rename(batch[0], corrected)
+      expect_same_as(plain, corrected)
     }
   })
 }
@@ -937,4 +940,32 @@ test "a legacy name is never renamed or copied, but its look-alike can be rename
       == legacy_listing.map(name => if name == "Rampur" { "RAMPUR" } else { copy name })
     expect run_command("check r").stdout.starts_with("sound: 11 names")
   })
+}
+
+table Rename | arguments: Str             | census: Str {
+  official   | "rename r Rampur RAMPUR"   | "7 names in 4 pages, 2 levels"
+  split_root | "rename r Deogarh Rampoor" | "7 names in 7 pages, 3 levels"
+}
+
+test "each rename that's tried under faults reshapes the tree as it's meant to" with scenarios {
+  change = each(Rename.all)
+  with_full_villages(() => {
+    expect run_command(change.arguments).stdout.starts_with("renamed: ")
+    expect run_command("check r").stdout == "sound: {change.census}\n"
+  })
+}
+
+test "a rename is saved whole or not at all, whatever fails" with scenarios {
+  change = each(Rename.all)
+  with_full_villages(() => check_all_or_nothing(change.arguments, reads: link_reads))
+}
+
+test "a typist who renames takes turns with one who uses either spelling" with scenarios {
+  other = each(
+    "rename r Kotla Rampoor",
+    "rename r Devgarh Agra",
+    "link r Kotla Rampoor",
+    "find r Deogarh",
+  )
+  with_full_villages(() => check_concurrent(Rename.split_root.arguments, other, reads: link_reads))
 }

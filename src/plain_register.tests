@@ -80,6 +80,23 @@ pub fn PlainRegister.remove(edit self, batch: [Text]) -> CommandResult {
   })
 }
 
+pub fn PlainRegister.rename(edit self, name: Str, corrected: Str) -> CommandResult {
+  if not @officials.has(name) {
+    return CommandResult { exit_code: 1, stdout: "not on file: {name}\n" }
+  }
+
+  if name == corrected { return CommandResult { stdout: "unchanged: {corrected}\n" } }
+  if @officials.has(corrected) {
+    stderr = "spellings: {corrected} is already on file as another name\n"
+    return CommandResult { exit_code: 2, stderr }
+  }
+
+  @officials[corrected] = @official_of(name)
+  for variant in @variants_of(name) { @officials[variant] = corrected }
+  _ = @officials.swap_remove(name)
+  CommandResult { stdout: "renamed: {name} -> {corrected}\n" }
+}
+
 fn answer_each(batch: [Text], success: Str, answer: fn(Str) -> Text) -> CommandResult {
   var outcome = CommandResult {}
   for name in batch {

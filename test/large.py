@@ -103,6 +103,13 @@ def test_half_the_names_linked():
             run_within(0.2, command, folder, variant)
             del officials[variant]
 
+        run_within(0.2, "rename", folder, new, "रामपूर")
+        officials["रामपूर"] = officials.pop(new)
+
+        # An official name is in each of its variants' links.
+        run_within(5 if village_count == 1 else 0.2, "rename", folder, names[0], "रामपुर")
+        officials.update({name: "रामपुर" for name in officials if officials[name] == names[0]})
+
         run("check", folder)
         assert run("villages", folder) == village_lines(officials)
 
@@ -143,6 +150,20 @@ def test_kills_during_links():
         assert not os.path.exists("killed-links/journal")
 
 
+def test_kills_during_renames():
+    names = villages(2006)
+    spellings, variants = names[:6], sorted(names[6:])
+    run("init", "killed-renames", "--page-entries", "4")
+    run("add", "killed-renames", spellings[0])
+    run("link", "killed-renames", spellings[0], *variants)
+    for old, new in zip(spellings, spellings[1:]):
+        kill_once_journaled("rename", "killed-renames", [old, new])
+        expect_exactly("killed-renames", [new, *variants])
+        assert run("villages", "killed-renames") == ["\t".join([new, *variants])]
+        assert run("rename", "killed-renames", new, new) == [f"unchanged: {new}"]
+        assert not os.path.exists("killed-renames/journal")
+
+
 def test_typists_at_once():
     names = villages(120)
     run("init", "shared", "--page-entries", "3")
@@ -160,4 +181,5 @@ test_large_register()
 test_half_the_names_linked()
 test_kills_during_commits()
 test_kills_during_links()
+test_kills_during_renames()
 test_typists_at_once()
