@@ -16,6 +16,15 @@ pub fn look_up(register: Pager, typed: [Name]) -> Filed {
     result.agrees_with(register.on_file(), typed)
   }
 
+  // A legacy name comes before its look-alike.
+  claim if succeeds and register.is_sound() and file_is_faithful() {
+    every name in typed {
+      if names.legacy_form(name.spelling) is some(form) and register.on_file().has(form) {
+        result.get(name) == form
+      }
+    }
+  }
+
   Filed {
     spellings: tree.spellings_among(register, typed),
     legacy: tree.on_file_among(
