@@ -24,6 +24,7 @@ Build it with `stet build -o tmp/spellings`, and put tmp/spellings on your PATH.
 | `init FOLDER` | Starts an empty register. `--page-entries N` sets how many entries fill a page, from 3 to 256, and the default is 64 |
 | `add FOLDER NAME...` | Puts names on file. `--from FILE` reads one from each line, and can be repeated. `-` is standard input |
 | `remove FOLDER NAME...` | Takes names off file. It has `--from` too |
+| `rename FOLDER OLD NEW` | Corrects one name's spelling, and keeps its place in its village |
 | `link FOLDER OFFICIAL NAME...` | Makes names variants of an official name, and adds those that are new. With `--from FILE` instead, each line is OFFICIAL and its names, with tabs between |
 | `unlink FOLDER NAME...` | Takes variants out of their villages, and leaves them on file. It has `--from` too |
 | `find FOLDER NAME` | Shows the closest 5 names, or `-n N` of them, each after its number of edits, and a variant before its official name. Ties are in order of their letters |
@@ -61,10 +62,20 @@ To make a variant the official name, unlink it, and then link the old one to it:
     linked: Rampur -> Rampore
     linked: रामपुर -> Rampore
 
+## Correcting a spelling
+`rename` changes how a name is spelled, even if it's only in capitals or joiners. A variant keeps its official name, and an official name keeps its variants.
+
+    $ spellings rename villages rampore Rampoor
+    renamed: Rampore -> Rampoor
+    $ spellings villages villages
+    Rampoor	Rampur	रामपुर
+
+The old spelling isn't kept, so link it afterwards if you want it as a variant. A new spelling that's on file as another name is refused. So is correcting a legacy name, which has to be removed as below.
+
 ## Cleaning out look-alike, blank and overlong names
 Earlier builds took invisible characters for letters, and names of any length. Those *legacy names* stay as they were filed. Give one to `remove` exactly as `list` shows it, and it takes off that one and leaves its look-alike. You can't type what you can't see, so use the listing's own lines:
 
-1. Save the lines that have an invisible character or are too long, **apart from linked names**. A linked name is never a legacy one, and removing it would lose its link. Nobody should link names from now until the last step. This needs a UTF-8 locale and a recent GNU grep. You can also leave out the last grep, and delete the other lines in an editor.
+1. Save the lines that have an invisible character or are too long, **apart from linked names**. A linked name is never a legacy one, and removing it would lose its link. Nobody should link or rename names from now until the last step. This needs a UTF-8 locale and a recent GNU grep. You can also leave out the last grep, and delete the other lines in an editor.
 
        spellings villages villages | tr '\t' '\n' > linked.txt
        spellings list villages | grep -vxFf linked.txt | grep -P '\p{Default_Ignorable_Code_Point}|.{101}' > suspects.txt
@@ -84,11 +95,11 @@ The links are in a B+ tree of their own, where each is entered under both of its
 
 The file `pages` holds both trees, in blocks with checksums. It ends with a ledger of those checksums, so that an older version of a block is noticed too. A change is saved whole in the file `journal` before it touches `pages`. After a crash, readers see the change through the journal, and the next change finishes copying it.
 
-In src/, names reads what was typed, removal works out which names to take off, blocks, records and pager store the pages, tree and split change them, search and shortlist answer a query, and model says what the claims mean by sound. For links, filed finds the names that were meant, linking plans a change, link_index stores it, and villages reads it back.
+In src/, names reads what was typed, removal works out which names to take off, blocks, records and pager store the pages, tree and split change them, search and shortlist answer a query, and model says what the claims mean by sound. For links, filed finds the names that were meant, linking plans a change, link_index stores it, and villages reads it back. renaming changes a name in both trees.
 
 With 650,000 made-up names, the register took 29 MB and 35 s to load. One `find` then took 0.1 s and compared 13% of the names, and one `add` or `remove` took 0.05 s. Asking for every name as a match took 0.7 s.
 
-With 100,000 names, linking half of them to the others took 0.7 s, and the register grew from 4 MB to 12 MB. One `find`, `link`, `unlink` or `remove` then took 0.02 s at most, as it did with all of those variants in one village. Moving that whole village took 0.4 s.
+With 100,000 names, linking half of them to the others took 0.7 s, and the register grew from 4 MB to 12 MB. One `find`, `link`, `unlink` or `remove` then took 0.02 s at most, as it did with all of those variants in one village. Moving that whole village took 0.4 s. A `rename` took 0.01 s, or 0.15 s for that village's official name.
 
 ## What's proved
 A register is *sound* if every recorded distance is true, every radius is exact, no page or name is in the tree twice, and the count of names is right.
@@ -98,13 +109,15 @@ A register is *sound* if every recorded distance is true, every radius is exact,
 - Adding names, with any splits, keeps every name that was on file. Each one that's asked for is either added, or reported with the spelling that's on file, and nothing else is added.
 - Every name that's put on file or searched for has from 1 to 100 letters.
 - If two texts differ only in invisible characters, `add` and `find` read the same letters from both, or refuse both. Getting those texts from arguments and lists is only tested.
-- If a name's legacy form is on file, `add` doesn't add that spelling again, and `remove` doesn't take it for the look-alike. Working out that form, as an earlier build filed it, is only tested.
+- If a name's legacy form is on file, `add` doesn't add that spelling again, `rename` doesn't give it to another name, and neither `remove` nor `rename` changes the look-alike in its place. Working out that form, as an earlier build filed it, is only tested.
 - Removing names, even representatives, takes off just those, and reports each one that was on file.
 - In a sound register, a search returns exactly the closest names, with the right edits and with ties in order of their letters. So no skipped branch could have helped. A listing has every name once, in order.
 - A search reports as many comparisons and pages as it really made and read.
-- Every variant is on file and has exactly one official name, which is on file and isn't a variant. That's true of a new register and of one that passes `check`. `link`, `unlink` and `remove` keep it true, and keep the register sound.
+- Every variant is on file and has exactly one official name, which is on file and isn't a variant. That's true of a new register and of one that passes `check`. `link`, `unlink`, `rename` and `remove` keep it true, and keep the register sound.
 - Adding names, with any splits, changes no link. `remove` drops just the links of the variants in its batch, and of that batch it leaves just the names that still have a variant.
 - `link` and `unlink` take no name off file. After a `link`, names that were one village still are.
+- A rename puts NEW in place of the name that it reports, which has OLD's letters or spelling, both on file and in each of that name's links. No other name or link changes, so names that were one village still are.
+- A rename never makes one name of two, or changes a legacy name. It's only refused if OLD is a legacy name or NEW is another name on file, apart from bad names and requests, which are only tested. One that's refused, `unchanged` or `not on file` changes no name or link.
 - Changing links leaves the pages of names as they were, so it can't change a search's answer.
 - A command commits at most once, so it can't save its names and its links separately.
 - Dividing a full page's entries in two loses and repeats none, and each half's representative is one of its own entries.
@@ -116,7 +129,8 @@ The proofs about the tree stop at the file. They assume that a page reads back a
 ## What's only tested
 - Those three assumptions, on generated changes with commits between them.
 - Which links `link` makes or refuses, which `unlink` drops, and what `villages` and `find` show of them. Generated commands are compared with a plain register. That a legacy name is never linked is tested by examples, and `check` looks for one.
-- That adding, removing and searching do finish, that `check` passes a sound register, that no page is overfull and that no block is lost. Generated changes are compared with a plain list, and audited after each step.
+- That `rename` says `unchanged` whenever the spelling is the same, and never takes a legacy name that `add` would report for `not on file`.
+- That adding, removing, renaming and searching do finish, that `check` passes a sound register, that no page is overfull and that no block is lost. Generated changes are compared with a plain list, and audited after each step.
 - That a kill, a power cut or a failing disk leaves all of a change or none, links included, and that typists who act at once take turns, even at `init`. Both are simulated at each file operation, and test/large.py tries real kills and real typists.
 - That a change only waits for the searches that had begun, however many more come.
 - That a search does skip most of a large register, and is quick however many matches are asked for.
