@@ -129,7 +129,6 @@ The proofs about the tree stop at the file. They assume that a page reads back a
 ## What's only tested
 - Those three assumptions, on generated changes with commits between them.
 - Which links `link` makes or refuses, which `unlink` drops, and what `villages` and `find` show of them. Generated commands are compared with a plain register. That a legacy name is never linked is tested by examples, and `check` looks for one.
-- That `rename` says `unchanged` whenever the spelling is the same, and never takes a legacy name that `add` would report for `not on file`.
 - That adding, removing, renaming and searching do finish, that `check` passes a sound register, that no page is overfull and that no block is lost. Generated changes are compared with a plain list, and audited after each step.
 - That a kill, a power cut or a failing disk leaves all of a change or none, links included, and that typists who act at once take turns, even at `init`. Both are simulated at each file operation, and test/large.py tries real kills and real typists.
 - That a change only waits for the searches that had begun, however many more come.

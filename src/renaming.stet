@@ -29,11 +29,14 @@ pub fn rename(edit register: Pager, typed: Name, corrected: ValidName) -> Fate {
   // What it reports is true.
   claim if succeeds and was.is_sound() and file_is_faithful() {
     match result {
-      :renamed(former) => was.on_file().has(former) and is_spelled_like(former, typed)
+      :renamed(former) => was.on_file().has(former)
+        and is_spelled_like(former, typed)
+        and former.spelling != corrected.spelling
       :unchanged => any name in was.on_file() {
         is_spelled_like(name, typed) and name.spelling == corrected.spelling
       }
       :not_on_file => not has_letters(was.on_file(), typed.letters)
+        and every name in was.on_file() { names.legacy_form(typed.spelling) != name }
     }
   }
 
