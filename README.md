@@ -70,7 +70,9 @@ To make a variant the official name, unlink it, and then link the old one to it:
     $ spellings villages villages
     Rampoor	Rampur	रामपुर
 
-The old spelling isn't kept, so link it afterwards if you want it as a variant. A new spelling that's on file as another name is refused. So is correcting a legacy name, which has to be removed as below.
+The old spelling isn't kept, so link it afterwards if you want it as a variant. A new spelling that's on file as another name is refused.
+
+**Don't give `rename` a legacy name.** Remove it as below, and add the right one. `rename` refuses a legacy name that's overlong, or whose only invisible characters are joiners. But it drops other invisible characters from OLD, as `add` does. So given a legacy Rampur with a zero-width space, it renames the clean Rampur, if there is one.
 
 ## Cleaning out look-alike, blank and overlong names
 Earlier builds took invisible characters for letters, and names of any length. Those *legacy names* stay as they were filed. Give one to `remove` exactly as `list` shows it, and it takes off that one and leaves its look-alike. You can't type what you can't see, so use the listing's own lines:
@@ -104,31 +106,45 @@ With 100,000 names, linking half of them to the others took 0.7 s, and the regis
 ## What's proved
 A register is *sound* if every recorded distance is true, every radius is exact, no page or name is in the tree twice, and the count of names is right.
 
-- The number of edits that's worked out between two lists of letters is the Levenshtein distance, and that obeys the triangle inequality.
-- A new register is sound, adding and removing names keep it sound, and one that passes `check` is sound.
-- Adding names, with any splits, keeps every name that was on file. Each one that's asked for is either added, or reported with the spelling that's on file, and nothing else is added.
-- Every name that's put on file or searched for has from 1 to 100 letters.
-- If two texts differ only in invisible characters, `add` and `find` read the same letters from both, or refuse both. Getting those texts from arguments and lists is only tested.
-- If a name's legacy form is on file, `add` doesn't add that spelling again, `rename` doesn't give it to another name, and neither `remove` nor `rename` changes the look-alike in its place. Working out that form, as an earlier build filed it, is only tested.
-- Removing names, even representatives, takes off just those, and reports each one that was on file.
+Searching:
+- The number of edits between two lists of letters is the Levenshtein distance, and that obeys the triangle inequality.
 - In a sound register, a search returns exactly the closest names, with the right edits and with ties in order of their letters. So no skipped branch could have helped. A listing has every name once, in order.
-- A search reports as many comparisons and pages as it really made and read.
-- Every variant is on file and has exactly one official name, which is on file and isn't a variant. That's true of a new register and of one that passes `check`. `link`, `unlink`, `rename` and `remove` keep it true, and keep the register sound.
-- Adding names, with any splits, changes no link. `remove` drops just the links of the variants in its batch, and of that batch it leaves just the names that still have a variant.
-- `link` and `unlink` take no name off file. After a `link`, names that were one village still are.
-- A rename puts NEW in place of the name that it reports, which has OLD's letters or spelling, both on file and in each of that name's links. No other name or link changes, so names that were one village still are.
-- A rename never makes one name of two, or changes a legacy name. It's only refused if OLD is a legacy name or NEW is another name on file, apart from bad names and requests, which are only tested. One that's refused, `unchanged` or `not on file` changes no name or link.
-- Changing links leaves the pages of names as they were, so it can't change a search's answer.
-- A command commits at most once, so it can't save its names and its links separately.
+- A search counts the comparisons that it really made, and the pages of names that it really read.
+
+Adding and removing:
+- A new register is sound, and so is one that passes `check`. Every command keeps it sound.
+- Adding names, with any splits, keeps every name that was on file. Each one that's asked for is either added or already on file, and nothing else is added.
+- Removing names, even representatives, takes off just those. An official name stays if it still has a variant.
 - Dividing a full page's entries in two loses and repeats none, and each half's representative is one of its own entries.
+- Every name that's put on file, or that `find` searches for, has from 1 to 100 letters.
+- If two texts differ only in invisible characters, `add` and `find` read the same letters from both, or refuse both.
+
+Linking:
+- Every variant is on file and has exactly one official name, which is on file and isn't a variant. That's true of a new register and of one that passes `check`, and every command keeps it true.
+- Adding names, with any splits, changes no link. `remove` drops just the links of the variants that it removes.
+- `link` and `unlink` take no name off file. After a `link`, names that were one village still are.
+- Making or dropping a link doesn't change which names are closest, though a name that `link` adds can be a match like any other.
+
+Renaming:
+- A rename replaces OLD with NEW, both on file and in each of its links. No other name or link changes, so names that were one village still are.
+- A rename never merges two names.
+- Given two valid names, it's only refused if OLD means a legacy name, or NEW is another name on file. One that's refused, `unchanged` or `not on file` changes no name or link.
+
+Legacy names, once they're recognized, which is only tested:
+- `add` and `rename` never put a second copy of a legacy name's spelling on file.
+- `remove` never takes the look-alike in place of a legacy name that's on file.
+- `rename` never changes a legacy name. It can change the look-alike in its place, as "Correcting a spelling" warns.
+
+Saving:
+- A command saves at most once. That it does save, and that the save has all of its names and links, is only tested.
 - `pages` is only written once a journal is saved with every block that the change wrote. It's only written with those blocks, each in its place, and the journal stays until all of them are on the disk. `init` needs no journal, since it saves a whole new file.
 - A command takes its turn before it reads the register, and only readers share a turn. That the turn lasts until the command is done is only tested.
 
-The proofs about the tree stop at the file. They assume that a page reads back as it was put, and that a new page gets an address that isn't in use. Those about links also assume that the index finds exactly the links that were made and haven't been dropped. They're all only about work that finishes, and don't say that it will.
+The proofs are about work that finishes, and don't say that it will. They don't cover getting names from arguments and lists, or what's printed, such as which names `remove` says that it removed. Those about names and links make three assumptions about the file: a page reads back as it was put, a new page gets an address that isn't in use, and the link index finds exactly the links that were made and haven't been dropped.
 
 ## What's only tested
 - Those three assumptions, on generated changes with commits between them.
-- Which links `link` makes or refuses, which `unlink` drops, and what `villages` and `find` show of them. Generated commands are compared with a plain register. That a legacy name is never linked is tested by examples, and `check` looks for one.
+- Which names `link` adds, which links it makes or refuses, which `unlink` drops, and what `villages` and `find` show of them. Generated commands are compared with a plain register. That a legacy name is never linked is tested by examples, and `check` looks for one.
 - That adding, removing, renaming and searching do finish, that `check` passes a sound register, that no page is overfull and that no block is lost. Generated changes are compared with a plain list, and audited after each step.
 - That a kill, a power cut or a failing disk leaves all of a change or none, links included, and that typists who act at once take turns, even at `init`. Both are simulated at each file operation, and test/large.py tries real kills and real typists.
 - That a change only waits for the searches that had begun, however many more come.
