@@ -1,5 +1,25 @@
 # Reviews
 
+## January 2027, at 8acf0e3, a second look
+**No bug found.** This review looked where the one below didn't, and that one's four questions still stand.
+
+### What was tried, on the built program
+- 122 registers made by five earlier builds, with pages of 3 to 256 entries. 106 still had the journal of an earlier build's killed `add`. Each then got 40 changes under kills, signals, a full disk, a file size limit and failed syncs, so that unfinished changes piled up in one journal. Compared with a fresh register that had no faults, each change was whole or not made, and always made if it was reported. Builds from before links then refused each register, and left it alone.
+- 40,000 mixes of Latin and Indian letters, stacked accents, nuktas, Arabic marks and invisible characters, compared with a separate model by `list` and `find`. Adding them again in capitals, decomposed, or with joiners throughout made no second name. In two old registers with thousands of such legacy names, every name could be removed as listed, and README.md's cleaning-out steps lost no good name or link.
+- 100,000 names that were sorted, reversed, numbered like `Chak No. 17`, or in five Indian scripts, and 20,000 that were all one edit apart. Loading took 10 s at most, and every other command about 1 s at most. Replacing half of 5,000 names 200 times, with links made and dropped, hardly grew the file after the first ten rounds.
+- An `add` among 32 typists who never stopped searching, and a `find` among 8 who never stopped adding. Each took 0.2 s at most. Waits of two minutes for a turn and for input ended normally, and a stalled reader of `list` held nobody up.
+- Lists from a terminal, a named pipe, a link and a non-blocking pipe. A list in UTF-16, one with a disk error halfway and one that was interrupted changed nothing. Closed and full outputs, odd folder names, options before FOLDER, and one register inside another.
+- A line of a million accents, tabs or byte-order marks took about 1 s at most. A line of 50 million letters took `remove` 29 s, and `add` and `link` refused it in 1 s.
+
+### For the owner to decide
+README.md allows each of these, but they could hurt a typist.
+
+1. **Should README.md warn against copying a backup over the folder?** It says to "replace the whole folder", which could be read that way. With Rampur, its variant Rampore and Agra in `r`, run `cp -r r backup`. Let `remove r Rampur Rampore` be killed, or meet a full disk, once its journal is saved. After `cp -r backup/. r`, that journal is still there and repeats the removal: `list` shows only Agra, and `check` says `sound`. Deleting `r` before the copy restores all three.
+2. **Should a command that changes nothing shut out earlier builds?** On a register from before links (b1c0a1b), `rename r Agra Agra` prints `unchanged`, and `remove r Nowhere` prints `not on file`. After either, the earlier build says that the register is damaged. README.md only warns of that after a change.
+3. **Should a waiting typist be told to end another's command?** After 10 s, the message is `waiting for the lock on r/: end the run that has it`, with advice about WASI. README.md's load of 650,000 names takes 35 s, and ending it would discard the batch. Also, an `add` that's suspended while it's only waiting for its turn holds up `find` until it's resumed.
+
+One of the accepted limits was confirmed too. With the header of `pages` damaged and another register's journal beside it, `list` showed the other register's names, and `check` said `sound`.
+
 ## January 2027, at 4d19c47, after `rename`
 **No bug found.** README.md promised more about legacy names than the program does, which is the first question below.
 
