@@ -26,6 +26,7 @@ A *legacy name* is one that an earlier build filed with invisible characters amo
 16. A legacy name is never linked.
 17. A rename changes one name's spelling and nothing else. Names that were one village still are.
 18. A rename is saved whole or not at all, even if it's killed.
+19. Restoring a backup as README.md shows gives exactly its names and links, whatever was killed since.
 
 ## Other rules
 - A letter is one character of the composed name, apart from the invisible ones. So a Devanagari vowel sign, a virama and a space between words are each a letter. Names aren't transliterated, so Rampur is far from रामपुर.

@@ -37,7 +37,21 @@ A name has 100 letters at most. Characters that can't be seen, such as a zero-wi
 
 It exits with 1 if it printed `not on file`, `not a variant` or `has variants` for a name, with 2 for a bad request, and with 3 if the register is damaged or can't be read or written. If only its output can't be written, it exits with 101, and any change has been made.
 
-Several typists on one machine can use a folder at once, and wait for their turns. Turns may not be kept between machines that share a folder over a network. To back a register up, copy the whole folder while nobody is changing it. To restore one, replace the whole folder while nobody is using it.
+Several typists on one machine can use a folder at once, and wait for their turns. Turns may not be kept between machines that share a folder over a network.
+
+## Backing up and restoring
+**Only ever copy a register to a folder that doesn't exist yet.** Copying over a folder can lose names and links, even though `check` then says `sound`. If a change there was interrupted, its journal stays, and is applied to the copy, so a killed `remove` takes its names off again. The commands below keep to this rule, since `mkdir` refuses a folder that exists, and then nothing is copied.
+
+To back up `villages`, run this while nobody is changing it. Use a new name in place of `backup` each time, and don't rely on the copy unless it has printed `sound`.
+
+    mkdir backup && cp -a villages/. backup && spellings check backup
+
+To restore that backup, run both of these lines while no command is using the register or waiting for it. The first sets the old folder aside, inside a new one with a name like `set-aside.k3Xp9a`. If they're interrupted, run both again.
+
+    mv villages "$(mktemp -d set-aside.XXXXXX)"
+    mkdir villages && cp -a backup/. villages && spellings check villages
+
+The register now has exactly the backup's names and links. Changes since the backup are only in the folder that was set aside.
 
 ## Linking spellings
 A *village* is an *official* name and its *variants*, in any script.
