@@ -942,6 +942,20 @@ test "a legacy name is never renamed or copied, but its look-alike can be rename
   })
 }
 
+fn legacy_refusal(spelling: Str) -> CommandResult {
+  refusal(2, "{spelling} is a legacy name, so remove it and add the new one")
+}
+
+test "a legacy name that's pasted as the old name is refused" with scenarios {
+  with_legacy_register(() => {
+    expect run_command("link r Rampur Rampore").exit_code == 0
+    expect run_command("rename r Rampur\u{200b} 'Rampur Kalan'") == legacy_refusal("Rampur\u{200b}")
+    expect run_command("rename r Deo\u{ad}garh Deogarh") == legacy_refusal("Deo\u{ad}garh")
+    expect run_command("rename r \u{feff}Puri Puri") == legacy_refusal("\u{feff}Puri")
+    expect run_command("villages r") == printing(["Rampur\tRampore"])
+  })
+}
+
 table Rename | arguments: Str             | census: Str {
   official   | "rename r Rampur RAMPUR"   | "7 names in 4 pages, 2 levels"
   split_root | "rename r Deogarh Rampoor" | "7 names in 7 pages, 3 levels"
