@@ -956,6 +956,39 @@ test "a legacy name that's pasted as the old name is refused" with scenarios {
   })
 }
 
+test "rename refuses whatever remove takes for a legacy name, and otherwise means the same name"
+    with scenarios {
+  listed = legacy_listing[each(0..legacy_listing.size)]
+  typed = each(copy listed, " {listed}\t\r", listed.upper_ascii())
+  with_legacy_register(() => {
+    scenarios.write_file("twin/pages", legacy_pages)
+    removal = run_command("remove twin '{typed}'")
+    meant = removal.stdout.trim_end().strip_prefix("removed: ") else {
+      expect run_command("rename r '{typed}' Agra") == removal
+      return
+    }
+
+    if meant is "Kotla" | "Puri" | "Rampur" {
+      expect run_command("rename r '{typed}' Agra") == printing(["renamed: {meant} -> Agra"])
+      return
+    }
+
+    refused = if meant.chars.all(unicode.is_default_ignorable) {
+      refusal(2, "the old name is blank")
+    } else if meant.char_count() > 100 {
+      refusal(2, "the old name has more than 100 letters")
+    } else {
+      legacy_refusal(meant)
+    }
+
+    for corrected in ["Agra", "Deogarh", "Kotla", "Puri", "Rampur", "RAMPUR"] {
+      expect run_command("rename r '{typed}' {corrected}") == refused
+    }
+
+    expect read_pages() == legacy_pages
+  })
+}
+
 table Rename | arguments: Str             | census: Str {
   official   | "rename r Rampur RAMPUR"   | "7 names in 4 pages, 2 levels"
   split_root | "rename r Deogarh Rampoor" | "7 names in 7 pages, 3 levels"
