@@ -27,6 +27,7 @@ A *legacy name* is one that an earlier build filed with invisible characters amo
 17. A rename changes one name's spelling and nothing else. Names that were one village still are.
 18. A rename is saved whole or not at all, even if it's killed.
 19. Restoring a backup as README.md shows gives exactly its names and links, whatever was killed since.
+20. A legacy name given to `rename` as it's listed never changes another name.
 
 ## Other rules
 - A letter is one character of the composed name, apart from the invisible ones. So a Devanagari vowel sign, a virama and a space between words are each a letter. Names aren't transliterated, so Rampur is far from रामपुर.
@@ -48,7 +49,8 @@ A *legacy name* is one that an earlier build filed with invisible characters amo
 - Another village's variant, an OFFICIAL that's blank or isn't on file, or a name for which `add` would report a legacy one refuses the whole `link`.
 - A line given to `link` is refused if it has a line break between two of its names, so rows that end with CR alone never become one village. Quotation marks are letters, as they are for `add`.
 - `unlink` leaves a variant on file. Any other name gives exit 1, and doesn't stop the rest. An official name that loses its last variant has no links.
-- `unlink`, `villages` and `rename` take a name for which `add` would report a legacy one for that legacy name, which has no links, and not for its look-alike. Any other name goes by its visible letters.
+- Whenever `remove` would take an argument for a legacy name on file, `rename`'s OLD means that name too.
+- Apart from that, `unlink`, `villages` and `rename` take a name for which `add` would report a legacy one for that legacy name, which has no links, and not for its look-alike. Any other name goes by its visible letters.
 - `rename` refuses a bad OLD or NEW first. Then an OLD that isn't on file gives exit 1, even if NEW is on file.
 - `remove` takes a variant's link with it. An official name stays, with exit 1, unless the same batch removes all of its variants. It's reported as it's on file, each time that the batch has it. A name that's added again has no links.
 - The pages that `find` and `check` count are those of the names, and never those of the links.

@@ -86,7 +86,7 @@ To make a variant the official name, unlink it, and then link the old one to it:
 
 The old spelling isn't kept, so link it afterwards if you want it as a variant. A new spelling that's on file as another name is refused.
 
-**Don't give `rename` a legacy name.** Remove it as below, and add the right one. `rename` refuses a legacy name that's overlong, or whose only invisible characters are joiners. But it drops other invisible characters from OLD, as `add` does. So given a legacy Rampur with a zero-width space, it renames the clean Rampur, if there is one.
+A legacy name is refused too, if you give it as `list` shows it, and its look-alike is left alone. Remove it as below, and add the right one.
 
 ## Cleaning out look-alike, blank and overlong names
 Earlier builds took invisible characters for letters, and names of any length. Those *legacy names* stay as they were filed. Give one to `remove` exactly as `list` shows it, and it takes off that one and leaves its look-alike. You can't type what you can't see, so use the listing's own lines:
@@ -146,8 +146,8 @@ Renaming:
 
 Legacy names, once they're recognized, which is only tested:
 - `add` and `rename` never put a second copy of a legacy name's spelling on file.
-- `remove` never takes the look-alike in place of a legacy name that's on file.
-- `rename` never changes a legacy name. It can change the look-alike in its place, as "Correcting a spelling" warns.
+- Neither `remove` nor `rename` takes the look-alike in place of a legacy name that's on file.
+- `rename` never changes a legacy name.
 
 Saving:
 - A command saves at most once. That it does save, and that the save has all of its names and links, is only tested.
@@ -163,7 +163,7 @@ The proofs are about work that finishes, and don't say that it will. They don't 
 - That a kill, a power cut or a failing disk leaves all of a change or none, links included, and that typists who act at once take turns, even at `init`. Both are simulated at each file operation, and test/large.py tries real kills and real typists.
 - That a change only waits for the searches that had begun, however many more come.
 - That a search does skip most of a large register, and is quick however many matches are asked for.
-- That every name can be removed as it's listed, on a register that an earlier build made.
+- That every name can be removed as it's listed, on a register that an earlier build made, and that `rename` recognizes each legacy name there that `remove` does.
 - The rest of turning typed text into letters, such as that spaces alone make none, the layout of the files, and all that's printed.
 
 ## What's checked as it runs

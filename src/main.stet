@@ -7,7 +7,7 @@ import ./audit
 import ./blocks
 import ./filed
 import ./linking
-import ./names { Problem, ValidName }
+import ./names { Name, Problem, ValidName }
 import ./outline
 import ./pager { Pager }
 import ./removal
@@ -129,7 +129,7 @@ fn run(command: Command) -> Outcome {
       remove(folder.path(), read_batch(batch, removal.parse_argument, removal.parse_line))
     :rename(folder, given) => rename(
       folder.path(),
-      read_argument(given.name, "the old name", names.parse),
+      read_argument(given.name, "the old name", parse_old_name),
       read_argument(given.corrected, "the new name", names.parse),
     )
     :link(folder, rows) => link(folder.path(), read_rows(rows))
@@ -174,9 +174,20 @@ fn remove(folder: Path, requests: [removal.Request]) -> Outcome {
   outcome
 }
 
-fn rename(folder: Path, typed: ValidName, corrected: ValidName) -> Outcome {
+// OLD means what it would to `remove`, but it can't be blank or overlong.
+fn parse_old_name(typed: [u8]) -> removal.Request {
+  removal.Request { ..removal.parse_argument(typed), usual: names.parse(typed) }
+}
+
+fn rename(folder: Path, request: removal.Request, corrected: ValidName) -> Outcome {
+  // A request for a legacy name that's on file never reaches its look-alike.
+  claim before renaming.rename(opened, name, _) {
+    if opened.is_sound() and pager.file_is_faithful() { request.may_mean(name, opened.on_file()) }
+  }
+
   var register = vetted(pager.open_to_change(folder))
-  fate = renaming.rename(edit register, typed, corrected) catch renaming.Refusal(refusal) {
+  [meant] = removal.names_meant(register, [request]) else panic("an argument always means a name")
+  fate = renaming.rename(edit register, meant, corrected) catch renaming.Refusal(refusal) {
     message = match refusal {
       :legacy(name) => "{name.spelling} is a legacy name, so remove it and add the new one"
       :taken_by(name) => "{name.spelling} is already on file as another name"
@@ -189,11 +200,11 @@ fn rename(folder: Path, typed: ValidName, corrected: ValidName) -> Outcome {
   match fate {
     :renamed(former) => Outcome { lines: ["renamed: {former.spelling} -> {corrected.spelling}"] }
     :unchanged => Outcome { lines: ["unchanged: {corrected.spelling}"] }
-    :not_on_file => not_on_file(typed)
+    :not_on_file => not_on_file(meant)
   }
 }
 
-fn not_on_file(typed: ValidName) -> Outcome {
+fn not_on_file(typed: Name) -> Outcome {
   Outcome { lines: ["not on file: {typed.spelling}"], exit_code: exit_name_skipped }
 }
 

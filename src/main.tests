@@ -918,10 +918,11 @@ test "a legacy name is never renamed or copied, but its look-alike can be rename
   legacy = "Kot\u{200c}la"
   with_legacy_register(() => {
     for corrected in ["Agra", "Kotla", "KOT\u{200c}LA"] {
-      expect run_command("rename r {legacy} {corrected}")
-        == refusal(2, "{legacy} is a legacy name, so remove it and add the new one")
+      expect run_command("rename r {legacy} {corrected}") == legacy_refusal(legacy)
     }
 
+    // `add` would report the legacy name for this, though `remove` would take the clean Kotla.
+    expect run_command("rename r {legacy}\u{200b} Agra") == legacy_refusal(legacy)
     for typed in ["Puri", "Kotla"] {
       expect run_command("rename r {typed} {legacy}")
         == refusal(2, "{legacy} is already on file as another name")
@@ -932,10 +933,10 @@ test "a legacy name is never renamed or copied, but its look-alike can be rename
 
     expect read_pages() == legacy_pages
     expect run_command("rename r {legacy} {legacy}") == printing(["unchanged: {legacy}"])
-    expect run_command("rename r Deo\u{ad}garh Agra")
+    expect run_command("rename r De\u{ad}ogarh Agra")
       == printing(["not on file: Deogarh"], exit_code: 1)
 
-    expect run_command("rename r Rampur\u{200b} RAMPUR") == printing(["renamed: Rampur -> RAMPUR"])
+    expect run_command("rename r Ram\u{200b}pur RAMPUR") == printing(["renamed: Rampur -> RAMPUR"])
     expect listing()
       == legacy_listing.map(name => if name == "Rampur" { "RAMPUR" } else { copy name })
     expect run_command("check r").stdout.starts_with("sound: 11 names")

@@ -64,7 +64,7 @@ fn Request.name_meant(self, legacy: Set<Name>) -> Name? {
   }
 }
 
-spec fn Request.may_mean(self, name: Name, on_file: [Name]) -> Bool {
+pub spec fn Request.may_mean(self, name: Name, on_file: [Name]) -> Bool {
   if any form in @legacy_forms { on_file.has(form) } {
     @legacy_forms.has(name) and on_file.has(name)
   } else {
