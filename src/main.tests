@@ -1017,3 +1017,29 @@ test "a typist who renames takes turns with one who uses either spelling" with s
   )
   with_full_villages(() => check_concurrent(Rename.split_root.arguments, other, reads: link_reads))
 }
+
+test "a spreadsheet's row isn't taken for one name, but a column of names is read" with scenarios {
+  sheet = "Deogarh\r\nRampur\tRampore\tरामपुर\r\n"
+  column = "\tAgra\t\t\r\n\t\t\r\nRampur\t\u{200b}\r\n\u{200b}\tRampur  Kalan\r\n\"Kota\"\r\n"
+  scenarios.run(
+    main,
+    autostart: false,
+    files: [("sheet.txt", sheet), ("column.txt", column)],
+    () => {
+      expect run_command("init t") == CommandResult {}
+      expect run_command("add t --from sheet.txt") == refusal(2, "line 2 has a tab in it")
+      expect run_command("add t --from column.txt")
+        == printing(["added: Agra", "added: Rampur", "added: Rampur Kalan", "added: \"Kota\""])
+
+      expect run_command("link t Rampur 'Rampore\tRampoor'") == refusal(2, "name 2 has a tab in it")
+      expect run_command("rename t Agra 'Rampore \t\u{200b} Rampur'")
+        == refusal(2, "the new name has a tab in it")
+
+      expect run_command("remove t Agra 'Rampur\tKalan'") == refusal(2, "name 2 has a tab in it")
+      expect run_command("rename t Rampur\u{200b} 'Raampur\t'")
+        == printing(["renamed: Rampur -> Raampur"])
+
+      expect run_command("list t") == printing(["\"Kota\"", "Agra", "Raampur", "Rampur Kalan"])
+    },
+  )
+}
