@@ -1043,3 +1043,32 @@ test "a spreadsheet's row isn't taken for one name, but a column of names is rea
     },
   )
 }
+
+test "wherever a command takes a name, a tab inside it refuses the command" with scenarios {
+  row = each("Rampur\tKalan", "\u{feff}\tRampur\u{200d} \t\t Kalan\t\r")
+  uses: List<(Text, Text)> = [
+    ("add r Agra '{row}'", "name 2"),
+    ("add r --from -", "line 2"),
+    ("remove r Raampur '{row}'", "name 2"),
+    ("remove r --from villages --from -", "list 2, line 2"),
+    ("rename r '{row}' Agra", "the old name"),
+    ("rename r Deogadh '{row}'", "the new name"),
+    ("link r '{row}' Agra", "name 1"),
+    ("link r Rampur Agra '{row}'", "name 3"),
+    ("unlink r Raampur '{row}'", "name 2"),
+    ("unlink r --from -", "line 2"),
+    ("find r '{row}'", "the name"),
+    ("villages r '{row}'", "the name"),
+  ]
+
+  with_villages(() => {
+    expect run_command("link r Rampur 'Rampur Kalan'").exit_code == 0
+    before = read_pages()
+    for (arguments, place) in uses {
+      expect run_command(arguments, input: "Raampur\n{row}\n")
+        == refusal(2, "{place} has a tab in it")
+    }
+
+    expect read_pages() == before
+  })
+}

@@ -86,3 +86,16 @@ test "the limit counts letters as edits do, however they were typed" {
   expect parse("{longest} ").letters.size == 100
   expect reading("{longest}c") is :refused(_)
 }
+
+test "a row is read as its only cell that isn't blank, and is refused if it has two" (seed: u32) {
+  var rng = random.new(seed)
+  alphabet = "aर\u{304}\" \u{a0}\t\t\t\u{200b}\u{200d}\u{feff}".char_list()
+  for _ in 0..50 {
+    row = Text.from_chars(List.filled_by(rng.below(8), _ => alphabet[rng.below(alphabet.size)]))
+    match row.split('\t').map(cell => reading(cell)).filter(cell => cell is not :refused(:blank)) {
+      [] => expect reading(row) == :refused(:blank)
+      [cell] => expect reading(row) == cell
+      else => expect reading(row) is :refused(problem) and problem.message.contains("tab")
+    }
+  }
+}
