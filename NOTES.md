@@ -28,6 +28,7 @@ A *legacy name* is one that an earlier build filed with invisible characters amo
 18. A rename is saved whole or not at all, even if it's killed.
 19. Restoring a backup as README.md shows gives exactly its names and links, whatever was killed since.
 20. A legacy name given to `rename` as it's listed never changes another name.
+21. No two cells of a tab-separated row ever become one name.
 
 ## Other rules
 - A letter is one character of the composed name, apart from the invisible ones. So a Devanagari vowel sign, a virama and a space between words are each a letter. Names aren't transliterated, so Rampur is far from रामपुर.
@@ -35,10 +36,10 @@ A *legacy name* is one that an earlier build filed with invisible characters amo
 - Capitals cost no edits. Of spellings that differ only in capitals or joiners, the register keeps the first. ß is the same as ss, so it's two letters, both for edits and for the limit.
 - Swapping two neighbouring letters is two edits. An edit adds, drops or replaces one letter.
 - A folder is used from one machine.
-- Spaces around a name are dropped, and a run of them inside it becomes one. A tab counts as a space, except in a line given to `link`, where it ends a name.
+- Spaces around a name are dropped, and a run of them inside it becomes one. A tab before its first letter or after its last counts as a space.
 - Letters are ordered by their Unicode numbers, with capitals ignored. `list` uses the same order as ties do.
 - A name with only spaces and invisible characters is blank.
-- A name that's blank, too long, isn't UTF-8, or has a line break or another control character in it refuses its whole batch, before the register is opened. But `remove` takes any length, and a blank name that has an invisible character.
+- A name that's blank, too long, isn't UTF-8, or has a tab, a line break or another control character in it refuses its whole batch, before the register is opened. But `remove` takes any length, and a blank name that has an invisible character.
 - `remove` takes a name for a legacy one only if it has the same capitals and invisible characters. Otherwise it goes by the visible letters. A legacy name that's in a batch twice is `not on file` the second time.
 - A legacy name doesn't stop its look-alike from being added, since it keeps its own letters. With only a legacy Rampur and zero-width space on file, adding Rampur, with that space or without, adds a clean Rampur.
 - A byte-order mark at the start of a line given to `remove` is the name's, if a legacy name is listed just so, and otherwise the file's. So a Notepad list that begins with Puri takes off a legacy Puri that has the mark, and leaves the clean one.

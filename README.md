@@ -33,7 +33,7 @@ Build it with `stet build -o tmp/spellings`, and put tmp/spellings on your PATH.
 | `tree FOLDER` | Shows each representative in brackets, with its radius, above what it represents |
 | `check FOLDER` | Reads every page, and checks every recorded distance and every link |
 
-A name has 100 letters at most. Characters that can't be seen, such as a zero-width space or a soft hyphen, aren't letters, so a name that's pasted with them is the same name. Only the two joiners are kept in its spelling.
+A name has 100 letters at most. Characters that can't be seen, such as a zero-width space or a soft hyphen, aren't letters, so a name that's pasted with them is the same name. Only the two joiners are kept in its spelling. A tab or a line break between a name's letters refuses the whole command, so a spreadsheet's row is never taken for one name. Only `link --from` reads rows.
 
 It exits with 1 if it printed `not on file`, `not a variant` or `has variants` for a name, with 2 for a bad request, and with 3 if the register is damaged or can't be read or written. If only its output can't be written, it exits with 101, and any change has been made.
 
@@ -164,7 +164,7 @@ The proofs are about work that finishes, and don't say that it will. They don't 
 - That a change only waits for the searches that had begun, however many more come.
 - That a search does skip most of a large register, and is quick however many matches are asked for.
 - That every name can be removed as it's listed, on a register that an earlier build made, and that `rename` recognizes each legacy name there that `remove` does.
-- The rest of turning typed text into letters, such as that spaces alone make none, the layout of the files, and all that's printed.
+- The rest of turning typed text into letters, such as that spaces alone make none and that a tab between letters is refused, the layout of the files, and all that's printed.
 
 ## What's checked as it runs
 Each block of either tree is checked against its checksum and the ledger when it's read, the ledger against the header, and a journal against the pages beside it. A command that meets damage exits with 3 and gives no answer. Only `check` reads every block. A change also exits with 3, and saves nothing, if `pages` was replaced while it was being worked out. Tests try blocks that were changed, moved or replaced by older versions, a file that was cut short or to nothing, and a journal from another time or another register.

@@ -19,7 +19,7 @@ pub fn parse_line(typed: [u8]) -> Row {
   // The whole line is read first. A line break beside a tab would be trimmed from its name, and two
   // rows would become one village.
   line = names.decode(typed)
-  if names.of_any_length(line).is_blank() { fail Problem.blank }
+  if names.of_any_length(line.replace("\t", " ")).is_blank() { fail Problem.blank }
   fields = line.split('\t').map(field => some(names.parse(field)) catch :blank { none })
   official = fields[0] else fail Problem.blank_official
   Row { official, names: fields[1..].filter_map(field => field) }

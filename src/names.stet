@@ -14,6 +14,7 @@ pub table Problem   | message: Str {
   not_utf8          | "isn't UTF-8"
   blank             | "is blank"
   too_long          | "has more than 100 letters"
+  tab               | "has a tab in it"
   line_break        | "has a line break in it"
   control_character | "has a control character"
   blank_official    | "has names, but its official name is blank"
@@ -57,7 +58,9 @@ pub fn legacy_form(spelling: Str) -> Name? {
 }
 
 fn letters_of(visible: Str) -> List<Char> {
-  if unicode.trim(visible).chars.any(is_line_break) { fail Problem.line_break }
+  trimmed = unicode.trim(visible)
+  if trimmed.has('\t') { fail Problem.tab }
+  if trimmed.chars.any(is_line_break) { fail Problem.line_break }
   tidied = tidy(visible)
   if tidied.chars.any(is_control) { fail Problem.control_character }
   unicode.name_key(tidied).char_list()

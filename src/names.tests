@@ -1,7 +1,7 @@
 import random
 
 test "capitals, spacing and the way that a mark was typed don't make a new name" {
-  expect parse("  Sawai \t MADHOPUR\u{a0}")
+  expect parse(" \tSawai   MADHOPUR\u{a0}")
     == Name { spelling: "Sawai MADHOPUR", letters: "sawai madhopur".char_list() }
 
   expect parse("Ra\u{304}mpur") == parse("Rāmpur")
@@ -24,11 +24,11 @@ test "a name that's printed can be typed back in" (typed: Text) {
   expect parse(name.spelling) == name
 }
 
-test "inside a name, a tab is a space, and every other control or line break is refused" {
+test "inside a name, any space is a plain one, and every control or line break is refused" {
   for code in 0..0x3100 {
     c = Char.of(u32(code)) else panic("these are all below the surrogates")
     kind = unicode.category(c)
-    if c == '\t' or kind is :space_separator {
+    if kind is :space_separator {
       expect parse("a{c}b").spelling == "a b"
     } else if kind is :control | :line_separator | :paragraph_separator {
       expect parse("a{c}b") fails Problem(_)
@@ -81,7 +81,7 @@ test "invisible characters, wherever they're put, don't change how a name is rea
 
 test "the limit counts letters as edits do, however they were typed" {
   letter = each("a", "र", "𑀓", "a\u{304}", "a\u{200d}\u{304}", "\u{200b}a\u{200c}")
-  pair = each("bb", " \t b", " \u{200d} b", "ß", "\u{95e}")
+  pair = each("bb", " \u{a0} b", " \u{200d} b", "ß", "\u{95e}")
   longest = " {letter.repeat(98)}{pair}"
   expect parse("{longest} ").letters.size == 100
   expect reading("{longest}c") is :refused(_)
@@ -95,7 +95,7 @@ test "a row is read as its only cell that isn't blank, and is refused if it has 
     match row.split('\t').map(cell => reading(cell)).filter(cell => cell is not :refused(:blank)) {
       [] => expect reading(row) == :refused(:blank)
       [cell] => expect reading(row) == cell
-      else => expect reading(row) is :refused(problem) and problem.message.contains("tab")
+      else => expect reading(row) == :refused(:tab)
     }
   }
 }
