@@ -1072,3 +1072,27 @@ test "wherever a command takes a name, a tab inside it refuses the command" with
     expect read_pages() == before
   })
 }
+
+const waiting_notice = "spellings: waiting for another command to finish\n"
+
+// Starts a change, and suspends it while it has its turn.
+fn suspended(arguments: Str) -> scenarios.HostProcess {
+  scenarios.set_disk_fault(:slow(200ms))
+  process = start_command(arguments)
+  scenarios.wait(100ms)
+  process.signal(:stop)
+  scenarios.set_disk_fault(:ok)
+  process
+}
+
+test "a find that waits for a long add only says so, and then answers" with scenarios {
+  with_register(() => {
+    adding = suspended("add r Agra")
+    finding = start_command("find r Agra -n 1")
+    expect finding.wait_for_exit(15s) is none
+    expect finding.stderr() == waiting_notice
+    adding.signal(:cont)
+    expect finding.wait_for_exit(1s) == 0 and finding.stdout().starts_with("0\tAgra\n")
+    expect finding.stderr() == waiting_notice and adding.stderr() == ""
+  })
+}
