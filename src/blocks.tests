@@ -1,4 +1,4 @@
-import system { FakeDisk }
+import system { FakeDisk, FakeLog }
 import tasks
 
 with Fs, Disk, FileInfo, FileControl = FakeDisk.new()
@@ -279,4 +279,42 @@ test "a writer only waits for the readers who already had a turn" {
       expect Clock.monotonic() - start < arrival + 1100ms
     },
   )
+}
+
+// A turn takes two locks, so the wait may be for either, or be divided between them.
+test "a wait of 10 s in all is reported then, just once, and goes on until the turn comes"
+    with Log = FakeLog.new() {
+  waits = [0s, 6s, 9800ms, 10200ms, 15s, 25s, 150s]
+  (for_pages, for_folder) = (waits[each(0..waits.size)], waits[each(0..waits.size)])
+  (access, in_all) = (each(Access.all), max(for_pages, for_folder))
+  expected: List<Text> = if in_all < 10s {
+    []
+  } else {
+    ["spellings: waiting for another command to finish"]
+  }
+
+  _ = fill(:create, 1, 6)
+  _ = tasks.all(
+    () => {
+      start = Clock.monotonic()
+      _ = some(open("r", access)) catch Error(:already_exists) { none }
+      expect (Clock.monotonic() - start - in_all).abs() < 100ms
+    },
+    () => {
+      _pages = io.lock("r/pages")
+      _ = tasks.sleep(for_pages)
+    },
+    () => {
+      _folder = io.lock("r/")
+      _ = tasks.sleep(for_folder)
+    },
+    () => {
+      _ = tasks.sleep(9900ms)
+      expect Log.lines.is_empty()
+      _ = tasks.sleep(200ms)
+      expect Log.lines == expected
+    },
+  )
+
+  expect Log.lines == expected
 }

@@ -90,6 +90,10 @@ claim before tree.insert(_, name) { 1 <= name.letters.size <= 100 }
 // The same goes for a name that's searched for.
 claim before search.closest(_, query, _) { 1 <= query.size <= 100 }
 
+// A lock that's asked for with no time limit prints the library's advice to end its holder.
+claim before io.lock(_, wait, _) { wait < forever }
+claim before io.File.lock(_, wait, _) { wait < forever }
+
 fn main() -> u8 {
   // Only a commit writes to a register, so its claims cover every write.
   claim never uses files except [files.read, blocks.open, blocks.BlockFile.commit]
