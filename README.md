@@ -37,7 +37,7 @@ A name has 100 letters at most. Characters that can't be seen, such as a zero-wi
 
 It exits with 1 if it printed `not on file`, `not a variant` or `has variants` for a name, with 2 for a bad request, and with 3 if the register is damaged or can't be read or written. If only its output can't be written, it exits with 101, and any change has been made.
 
-Several typists on one machine can use a folder at once, and wait for their turns. Turns may not be kept between machines that share a folder over a network.
+Several typists on one machine can use a folder at once, and wait for their turns. A command that has waited 10 s in all prints `spellings: waiting for another command to finish` on standard error, once. It goes on waiting, and then answers as usual. A command that's suspended, as by Ctrl-Z, can hold others up until it's resumed or ended, even if it was only waiting for its own turn. Turns may not be kept between machines that share a folder over a network.
 
 ## Backing up and restoring
 **Only ever copy a register to a folder that doesn't exist yet.** Copying over a folder can lose names and links, even though `check` then says `sound`. If a change there was interrupted, its journal stays, and is applied to the copy, so a killed `remove` takes its names off again. The commands below keep to this rule, since `mkdir` refuses a folder that exists, and then nothing is copied.
@@ -161,7 +161,7 @@ The proofs are about work that finishes, and don't say that it will. They don't 
 - Which names `link` adds, which links it makes or refuses, which `unlink` drops, and what `villages` and `find` show of them. Generated commands are compared with a plain register. That a legacy name is never linked is tested by examples, and `check` looks for one.
 - That adding, removing, renaming and searching do finish, that `check` passes a sound register, that no page is overfull and that no block is lost. Generated changes are compared with a plain list, and audited after each step.
 - That a kill, a power cut or a failing disk leaves all of a change or none, links included, and that typists who act at once take turns, even at `init`. Both are simulated at each file operation, and test/large.py tries real kills and real typists.
-- That a change only waits for the searches that had begun, however many more come.
+- That a change only waits for the searches that had begun, however many more come, and that a long wait is reported once.
 - That a search does skip most of a large register, and is quick however many matches are asked for.
 - That every name can be removed as it's listed, on a register that an earlier build made, and that `rename` recognizes each legacy name there that `remove` does.
 - The rest of turning typed text into letters, such as that spaces alone make none and that a tab between letters is refused, the layout of the files, and all that's printed.

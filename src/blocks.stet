@@ -10,6 +10,7 @@
 import bytes { Bytes }
 import crc
 import io
+import tasks
 
 const block_size = 1024
 const checksum_size = 4
@@ -80,7 +81,7 @@ pub fn open(folder: Path, access: Access) -> BlockFile {
   ]
 
   if access is :create { io.make_folders(folder) }
-  lock = wait_for_turn(folder, access)
+  lock = tasks.cancel_when(() => wait_for_turn(folder, access), mention_long_wait)
   file = open_file(folder, access)
   var blocks = BlockFile {
     folder,
@@ -106,15 +107,25 @@ pub fn open(folder: Path, access: Access) -> BlockFile {
   blocks
 }
 
+// This is 31 years. With `forever` itself, each lock would print a message of its own.
+const almost_forever = forever - 1s
+
 // The folder's lock alone would let overlapping readers keep a writer out forever. So everyone also
 // locks the pages while they wait for it, and a writer who's waiting holds back later readers.
 fn wait_for_turn(folder: Path, access: Access) -> io.Lock {
   is_shared = access is :read_only
   waiting = open_file(folder, access)
-  if waiting is some(file) { file.lock(shared: is_shared) }
-  io.lock("{folder}/", shared: is_shared) catch io.Error { reason: :missing, .. } {
+  if waiting is some(file) { file.lock(almost_forever, is_shared) }
+  io.lock("{folder}/", almost_forever, is_shared) catch io.Error { reason: :missing, .. } {
     fail Error.no_register
   }
+}
+
+// Runs until it's canceled, since returning would cancel the wait.
+fn mention_long_wait() {
+  if tasks.sleep(10s) is not :woke { return }
+  Log.line("spellings: waiting for another command to finish")
+  _ = tasks.sleep(forever)
 }
 
 fn open_file(folder: Path, access: Access) -> io.File? {
