@@ -1096,3 +1096,15 @@ test "a find that waits for a long add only says so, and then answers" with scen
     expect finding.stderr() == waiting_notice and adding.stderr() == ""
   })
 }
+
+// The last build before links made this, with just Agra.
+const before_links: [u8] = embed "golden/before-links.pages"
+
+test "a register from before links isn't upgraded by changing nothing" with scenarios {
+  scenarios.run(main, autostart: false, files: [("r/pages", before_links)], () => {
+    expect run_command("remove r Nowhere") == printing(["not on file: Nowhere"], exit_code: 1)
+    expect run_command("add r Agra") == printing(["already on file: Agra"])
+    expect run_command("rename r Agra Agra") == printing(["unchanged: Agra"])
+    expect read_pages() == before_links
+  })
+}
