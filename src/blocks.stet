@@ -271,6 +271,7 @@ pub fn BlockFile.commit(take self) -> Committed {
   }
 
   claim if succeeds and not @changed.is_empty() { apply returned _ or io.save_new returned _ }
+  claim if @changed.is_empty() { apply never called and io.save_new never called }
 
   if @changed.is_empty() and @has_ledger() { return :in_place }
   end = @write_ledger()

@@ -1108,3 +1108,22 @@ test "a register from before links isn't upgraded by changing nothing" with scen
     expect read_pages() == before_links
   })
 }
+
+test "an older register is upgraded if a name or a link changes, and otherwise isn't touched"
+    with scenarios {
+  older = each(six_names, legacy_pages, before_links)
+  (first, second) = (each("Agra", "Rampur", "Nowhere"), each("Agra", "AGRA", "Rampur", "RAMPUR"))
+  command = each("add", "remove", "rename", "link", "unlink")
+  scenarios.run(main, autostart: false, files: [("r/pages", older)], () => {
+    before = link_reads.map(question => run_command(question))
+    _ = run_command("{command} r {first} {second}")
+    expect scenarios.read_file_bytes("r/journal") is none
+    if link_reads.map(question => run_command(question)) == before {
+      expect read_pages() == older
+    } else {
+      // This is the summary, whose layout changes even if a rename leaves its values alone.
+      expect read_pages()[2048..3072] != older[2048..3072]
+      expect run_command("check r").exit_code == 0
+    }
+  })
+}
