@@ -162,6 +162,8 @@ The proofs are about work that finishes, and don't say that it will. They don't 
 - That adding, removing, renaming and searching do finish, that `check` passes a sound register, that no page is overfull and that no block is lost. Generated changes are compared with a plain list, and audited after each step.
 - That a kill, a power cut or a failing disk leaves all of a change or none, links included, and that typists who act at once take turns, even at `init`. Both are simulated at each file operation, and test/large.py tries real kills and real typists.
 - That a change only waits for the searches that had begun, however many more come, and that a long wait is reported once.
+- That a command that changes nothing writes nothing, and that a real change upgrades an older register.
+- That the commands for backing up and restoring give back exactly the backup. test/restore.py reads them from this page, and runs them around changes that were stopped partway.
 - That a search does skip most of a large register, and is quick however many matches are asked for.
 - That every name can be removed as it's listed, on a register that an earlier build made, and that `rename` recognizes each legacy name there that `remove` does.
 - The rest of turning typed text into letters, such as that spaces alone make none and that a tab between letters is refused, the layout of the files, and all that's printed.
@@ -174,6 +176,8 @@ These checks can't notice:
 - A journal that was deleted before any of it had been copied.
 - The wrong journal, if the header of `pages` is damaged too, since a power cut can leave it so.
 - A restore that comes in the moment when a change is being saved.
+
+A command that changes no name, spelling or link leaves any register byte for byte as it was, unless it has an interrupted change to finish.
 
 A register from before there were links opens with none. After its next change, even one that links nothing, earlier builds take it for damaged, so every typist needs this build.
 

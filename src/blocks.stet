@@ -27,7 +27,7 @@ const header_block: Number = 0
 pub type Error = no_register | already_exists | damaged(Text)
 pub type Access = read_only | change | create
 
-// A file from before there were ledgers has none until its next commit.
+// A file from before there were ledgers has none until a block is changed.
 data Header { block_count: Number, commits: u32, ledger_checksum: u32? = none }
 Header is Bytes { is_saved = true }
 
@@ -273,7 +273,7 @@ pub fn BlockFile.commit(take self) -> Committed {
   claim if succeeds and not @changed.is_empty() { apply returned _ or io.save_new returned _ }
   claim if @changed.is_empty() { apply never called and io.save_new never called }
 
-  if @changed.is_empty() and @has_ledger() { return :in_place }
+  if @changed.is_empty() { return :in_place }
   end = @write_ledger()
   @write(header_block, bytes.encode(@header))
   file = @file else {

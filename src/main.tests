@@ -197,8 +197,8 @@ test "a register with no ledger is read, and gets one at its next change" with s
     scenarios.write_file("r/pages", six_names)
     listed = CommandResult { stdout: "Deogadh\nDeogarh\nDevgarh\nRaampur\nRampur\nRampura\n" }
     expect run_command("list r") == listed
-    expect run_command("add r Rampur") == CommandResult { stdout: "already on file: Rampur\n" }
-    expect run_command("list r") == listed
+    expect run_command("add r Sitapur") == CommandResult { stdout: "added: Sitapur\n" }
+    expect run_command("list r") == CommandResult { stdout: listed.stdout + "Sitapur\n" }
 
     // Its old header can't turn the ledger off.
     scenarios.write_file("r/pages", six_names[..1024] + read_pages()[1024..])
@@ -233,6 +233,17 @@ test "an earlier build's journal is finished, but not over later pages" with sce
     scenarios.write_file("r/journal", agra_journal)
     expect run_command("list r")
       == refusal(3, "the register is damaged: the journal belongs to another copy of the pages")
+  })
+}
+
+test "an earlier build's journal is finished even by a command that changes nothing"
+    with scenarios {
+  scenarios.run(main, autostart: false, () => {
+    scenarios.write_file("r/pages", six_names)
+    scenarios.write_file("r/journal", agra_journal)
+    expect run_command("add r Agra") == printing(["already on file: Agra"])
+    expect scenarios.read_file_bytes("r/journal") is none
+    expect run_command("check r").stdout.starts_with("sound: 7 names")
   })
 }
 

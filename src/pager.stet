@@ -176,8 +176,11 @@ pub fn Pager.has_ledger(self) -> Bool { @records.has_ledger() }
 
 pub fn Pager.commit(take self) -> blocks.Committed {
   var store = take @records
-  summary = bytes.encode(@summary)
-  if summary != store.read(summary_id) { store.write(summary_id, summary) }
+  (saved, summary) = (store.read(summary_id), bytes.encode(@summary))
+
+  // An earlier build's summary has other bytes for the same values. Only a real change upgrades it.
+  is_changed = not @changed.is_empty() or bytes.try_decode<Summary>(saved) != @summary
+  if is_changed and summary != saved { store.write(summary_id, summary) }
   for address, contents in @changed { store.write(address.id, bytes.encode(contents.value)) }
   store.commit()
 }
