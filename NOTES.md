@@ -1,10 +1,5 @@
 # Notes
 
-## Open questions
-Each has the answer that the program gives today.
-- **May `rename` correct a legacy name?** No, it's refused, since rule 11 says that such a name keeps its spelling. Remove it, and add the right one. If NEW is its very spelling, it's `unchanged`.
-- **What if NEW is already on file as another name?** The rename is refused, even within one village, since it would make one name of two. That includes a NEW for which `add` would report a legacy name.
-
 ## Rules that must always hold
 A *legacy name* is one that an earlier build filed with invisible characters among its letters, or with more than 100 letters. A *village* is an *official* name and its *variants*.
 
@@ -40,7 +35,7 @@ A *legacy name* is one that an earlier build filed with invisible characters amo
 - Letters are ordered by their Unicode numbers, with capitals ignored. `list` uses the same order as ties do.
 - A name with only spaces and invisible characters is blank.
 - A name that's blank, too long, isn't UTF-8, or has a tab, a line break or another control character in it refuses its whole batch, before the register is opened. But `remove` takes any length, and a blank name that has an invisible character.
-- `remove` takes a name for a legacy one only if it has the same capitals and invisible characters. Otherwise it goes by the visible letters. A legacy name that's in a batch twice is `not on file` the second time.
+- `remove` takes a name for a legacy one only if it has the same capitals and invisible characters. Otherwise it goes by the visible letters. A legacy name that's in a batch twice is `not on file` the second time. Once it has gone, a later command takes the same text for its look-alike, so a second `remove` takes off that one and its link.
 - A legacy name doesn't stop its look-alike from being added, since it keeps its own letters. With only a legacy Rampur and zero-width space on file, adding Rampur, with that space or without, adds a clean Rampur.
 - A byte-order mark at the start of a line given to `remove` is the name's, if a legacy name is listed just so, and otherwise the file's. So a Notepad list that begins with Puri takes off a legacy Puri that has the mark, and leaves the clean one.
 - Lines in a `--from` file end with LF or CR LF. Blank ones are skipped, unless `remove` finds that very line on file.
@@ -52,6 +47,8 @@ A *legacy name* is one that an earlier build filed with invisible characters amo
 - `unlink` leaves a variant on file. Any other name gives exit 1, and doesn't stop the rest. An official name that loses its last variant has no links.
 - Whenever `remove` would take an argument for a legacy name on file, `rename`'s OLD means that name too.
 - Apart from that, `unlink`, `villages` and `rename` take a name for which `add` would report a legacy one for that legacy name, which has no links, and not for its look-alike. Any other name goes by its visible letters.
+- `rename` refuses to correct a legacy name. It's `unchanged` if NEW is its very spelling, once NEW has lost all of its invisible characters but the joiners.
+- `rename` refuses a NEW that's on file as another name, even within one village. That includes a NEW for which `add` would report a legacy name.
 - `rename` refuses a bad OLD or NEW first. Then an OLD that isn't on file gives exit 1, even if NEW is on file.
 - `remove` takes a variant's link with it. An official name stays, with exit 1, unless the same batch removes all of its variants. It's reported as it's on file, each time that the batch has it. A name that's added again has no links.
 - The pages that `find` and `check` count are those of the names, and never those of the links.

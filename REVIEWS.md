@@ -1,4 +1,5 @@
 # Reviews
+The owner has since decided all seven of the questions below. README.md and NOTES.md have the answers.
 
 ## January 2027, at 8acf0e3, a second look
 **No bug found.** This review looked where the one below didn't, and that one's four questions still stand.
