@@ -16,8 +16,8 @@ pub data Refusal { row: Size, reason: Reason }
 
 // Reads a spreadsheet's row, which has tabs between its names.
 pub fn parse_line(typed: [u8]) -> Row {
-  // The whole line is read first. A line break beside a tab would be trimmed from its name, and two
-  // rows would become one village.
+  // The whole line is read first, as if it were one name. A line break beside a tab would be
+  // trimmed from its name, and two rows would become one village.
   line = names.decode(typed)
   if names.of_any_length(line.replace("\t", " ")).is_blank() { fail Problem.blank }
   fields = line.split('\t').map(field => some(names.parse(field)) catch :blank { none })
