@@ -46,6 +46,43 @@ test "a typist adds, finds and removes names" with scenarios {
   })
 }
 
+test "a register is loaded from two lists, and a representative is removed by a third"
+    with scenarios {
+  scenarios.run(main, autostart: false, files: [("first.txt", "Kotli\nSeetapur\nKotla\n")], () => {
+    expect run_command("init k --page-entries 5") == CommandResult {}
+    second = "Sitapura\nKOTLI\nSitapur\nKotala\n"
+    expect run_command("add k --from first.txt --from -", input: second) == printing([
+      "added: Kotli",
+      "added: Seetapur",
+      "added: Kotla",
+      "added: Sitapura",
+      "already on file: Kotli",
+      "added: Sitapur",
+      "added: Kotala",
+    ])
+
+    expect run_command("init k") == refusal(2, "that folder already has a register")
+    expect run_command("rename k Kotli KOTALA")
+      == refusal(2, "Kotala is already on file as another name")
+
+    expect run_command("remove k --from -", input: "kotla\r\n\r\nKotla\r\n")
+      == printing(["removed: Kotla", "not on file: Kotla"], exit_code: 1)
+
+    expect run_command("tree k") == printing([
+      "[Kotla] radius 1",
+      "  Kotala",
+      "  Kotli",
+      "[Sitapur] radius 2",
+      "  Seetapur",
+      "  Sitapur",
+      "  Sitapura",
+    ])
+
+    expect run_command("villages k Kotla") == printing(["not on file: Kotla"], exit_code: 1)
+    expect run_command("check k") == printing(["sound: 5 names in 3 pages, 2 levels"])
+  })
+}
+
 test "a removed representative still heads its page, but isn't on file" with scenarios {
   with_register(() => {
     _ = run_command("remove r Rampur")
