@@ -7,11 +7,17 @@ import unicode
 import ./plain_register { PlainRegister }
 import ./samples { crowded_word }
 
-const village_list = "Raampur\nDevgarh\r\n\n Rampura\nDeogarh\nRampur\nDeogadh"
+const name_list = "Raampur\nDevgarh\r\n\n Rampura\nDeogarh\nRampur\nDeogadh"
+
+fn with_machine(files: [(Str, [u8])] = [], scene: fn()) {
+  scenarios.run(main, autostart: false, files: files, scene)
+}
+
+fn with_pages(pages: [u8], scene: fn()) { with_machine(files: [("r/pages", pages)], scene) }
 
 // Starts with a register in r, whose pages are represented by Rampur and Deogarh.
 fn with_register(scene: fn()) {
-  scenarios.run(main, autostart: false, files: [("villages", village_list)], () => {
+  with_machine(files: [("villages", name_list)], () => {
     expect run_command("init r --page-entries 5") == CommandResult {}
     expect run_command("add r --from villages").exit_code == 0
     scene()
@@ -21,6 +27,10 @@ fn with_register(scene: fn()) {
 fn read_pages() -> List<u8> {
   scenarios.read_file_bytes("r/pages") else panic("the register was just made")
 }
+
+fn write_pages(pages: [u8]) { scenarios.write_file("r/pages", pages) }
+
+fn has_journal() -> Bool { scenarios.read_file_bytes("r/journal") is not none }
 
 fn printing(lines: [Text], exit_code: u8 = 0) -> CommandResult {
   CommandResult { exit_code, stdout: lines.map(line => "{line}\n").join("") }
@@ -32,15 +42,15 @@ fn refusal(exit_code: u8, message: Str) -> CommandResult {
 
 test "a typist adds, finds and removes names" with scenarios {
   with_register(() => {
-    expect run_command("find r RAMPOOR -n 2").stdout
-      == "2\tRampur\n3\tRaampur\n4 comparisons, 2 pages read, 6 names on file\n"
+    expect run_command("find r RAMPOOR -n 2")
+      == printing(["2\tRampur", "3\tRaampur", "4 comparisons, 2 pages read, 6 names on file"])
 
     expect run_command("add r rampur 'Rampur  Kalan' --from -", input: "रामपुर\n")
-      == CommandResult { stdout: "already on file: Rampur\nadded: Rampur Kalan\nadded: रामपुर\n" }
+      == printing(["already on file: Rampur", "added: Rampur Kalan", "added: रामपुर"])
 
     expect run_command("find r रामपूर -n 1").stdout.starts_with("1\tरामपुर\n")
     expect run_command("remove r rampur Agra")
-      == CommandResult { exit_code: 1, stdout: "removed: Rampur\nnot on file: Agra\n" }
+      == printing(["removed: Rampur", "not on file: Agra"], exit_code: 1)
 
     expect run_command("find r Rampur -n 2").stdout.starts_with("1\tRaampur\n1\tRampura\n")
   })
@@ -48,7 +58,7 @@ test "a typist adds, finds and removes names" with scenarios {
 
 test "a register is loaded from two lists, and a representative is removed by a third"
     with scenarios {
-  scenarios.run(main, autostart: false, files: [("first.txt", "Kotli\nSeetapur\nKotla\n")], () => {
+  with_machine(files: [("first.txt", "Kotli\nSeetapur\nKotla\n")], () => {
     expect run_command("init k --page-entries 5") == CommandResult {}
     second = "Sitapura\nKOTLI\nSitapur\nKotala\n"
     expect run_command("add k --from first.txt --from -", input: second) == printing([
@@ -86,9 +96,10 @@ test "a register is loaded from two lists, and a representative is removed by a 
 test "a removed representative still heads its page, but isn't on file" with scenarios {
   with_register(() => {
     _ = run_command("remove r Rampur")
-    expect run_command("list r").stdout == "Deogadh\nDeogarh\nDevgarh\nRaampur\nRampura\n"
-    expect run_command("check r").stdout == "sound: 5 names in 3 pages, 2 levels\n"
-    expect run_command("tree r").stdout.lines() == [
+    expect run_command("list r")
+      == printing(["Deogadh", "Deogarh", "Devgarh", "Raampur", "Rampura"])
+    expect run_command("check r") == printing(["sound: 5 names in 3 pages, 2 levels"])
+    expect run_command("tree r") == printing([
       "[Deogarh] radius 1",
       "  Deogadh",
       "  Deogarh",
@@ -96,7 +107,7 @@ test "a removed representative still heads its page, but isn't on file" with sce
       "[Rampur] radius 1",
       "  Raampur",
       "  Rampura",
-    ]
+    ])
   })
 }
 
@@ -105,13 +116,13 @@ test "damage to any block is reported by each command that needs it" with scenar
   with_register(() => {
     var pages = read_pages()
     pages[block * 1024 + 20] ^= 1
-    scenarios.write_file("r/pages", pages)
+    write_pages(pages)
     message = "the register is damaged: the checksum of block {block} is wrong"
     for arguments in ["find r x -n 9", "list r", "tree r", "check r", "add r Rampur Deogarh"] {
       expect run_command(arguments) == refusal(3, message)
     }
 
-    expect scenarios.read_file_bytes("r/pages") == pages
+    expect read_pages() == pages
   })
 }
 
@@ -119,20 +130,20 @@ test "pages that are cut short, even to nothing, are reported and left alone" wi
   size = each(0, 1, 1023)
   with_register(() => {
     pages = read_pages()
-    scenarios.write_file("r/pages", pages[..size])
+    write_pages(pages[..size])
     for arguments in ["find r x", "list r", "tree r", "check r", "add r x", "remove r x"] {
       expect run_command(arguments)
         == refusal(3, "the register is damaged: the file ends before block 0")
     }
 
     expect run_command("init r") == refusal(2, "that folder already has a register")
-    expect scenarios.read_file_bytes("r/pages") == copy pages[..size]
+    expect read_pages() == pages[..size]
   })
 }
 
 test "a bad request is refused, and changes nothing" with scenarios {
   with_register(() => {
-    before = scenarios.read_file_bytes("r/pages")
+    before = read_pages()
     expect run_command("init r") == refusal(2, "that folder already has a register")
     expect run_command("add typo Agra") == refusal(2, "that folder has no register")
     expect run_command("find r ' '") == refusal(2, "the name is blank")
@@ -145,7 +156,7 @@ test "a bad request is refused, and changes nothing" with scenarios {
       expect run_command(arguments).exit_code == 2
     }
 
-    expect scenarios.read_file_bytes("r/pages") == before
+    expect read_pages() == before
   })
 }
 
@@ -159,10 +170,10 @@ test "a reader that goes away ends the tool with 141" with scenarios {
 
 // Starts with a full root over full pages, so that one more name splits at both levels.
 fn with_full_register(scene: fn()) {
-  scenarios.run(main, autostart: false, () => {
+  with_machine(() => {
     _ = run_command("init r --page-entries 3")
     _ = run_command("add r Rampur Raampur Deogarh Devgarh Kotla Kotli Rampura")
-    expect run_command("check r").stdout == "sound: 7 names in 4 pages, 2 levels\n"
+    expect run_command("check r") == printing(["sound: 7 names in 4 pages, 2 levels"])
     scene()
   })
 }
@@ -181,7 +192,7 @@ test "each change that's tried under faults reshapes the tree as it's meant to" 
   change = each(Change.all)
   with_full_register(() => {
     expect run_command(change.arguments).exit_code == 0
-    expect run_command("check r").stdout == "sound: {change.census}\n"
+    expect run_command("check r") == printing(["sound: {change.census}"])
   })
 }
 
@@ -217,7 +228,7 @@ test "blocks from before a change never give a wrong answer, and check finds the
     expect run_command(change.arguments).exit_code == 0
     right = run_command(question)
     for mixed in mixtures(read_pages(), older) {
-      scenarios.write_file("r/pages", mixed)
+      write_pages(mixed)
       expect is_damage(run_command("check r"))
       answer = run_command(question)
       expect answer == right or is_damage(answer)
@@ -225,30 +236,28 @@ test "blocks from before a change never give a wrong answer, and check finds the
   })
 }
 
-// The build before ledgers made these, from the villages and then Rampoor.
-const six_names: [u8] = embed "golden/six-names.pages"
-const seven_names: [u8] = embed "golden/seven-names.pages"
+// The build before ledgers made these, from `with_register`'s six names and then Rampoor.
+const before_ledgers: [u8] = embed "golden/before-ledgers.pages"
+const before_ledgers_with_rampoor: [u8] = embed "golden/before-ledgers-with-rampoor.pages"
 
 test "a register with no ledger is read, and gets one at its next change" with scenarios {
-  scenarios.run(main, autostart: false, () => {
-    scenarios.write_file("r/pages", six_names)
-    listed = CommandResult { stdout: "Deogadh\nDeogarh\nDevgarh\nRaampur\nRampur\nRampura\n" }
-    expect run_command("list r") == listed
-    expect run_command("add r Sitapur") == CommandResult { stdout: "added: Sitapur\n" }
-    expect run_command("list r") == CommandResult { stdout: listed.stdout + "Sitapur\n" }
+  with_pages(before_ledgers, () => {
+    listed: List<Text> = ["Deogadh", "Deogarh", "Devgarh", "Raampur", "Rampur", "Rampura"]
+    expect run_command("list r") == printing(listed)
+    expect run_command("add r Sitapur") == printing(["added: Sitapur"])
+    expect run_command("list r") == printing(listed + ["Sitapur"])
 
     // Its old header can't turn the ledger off.
-    scenarios.write_file("r/pages", six_names[..1024] + read_pages()[1024..])
+    write_pages(before_ledgers[..1024] + read_pages()[1024..])
     expect run_command("list r")
       == refusal(3, "the register is damaged: the header doesn't match the ledger")
   })
 }
 
 test "a register with no ledger is audited before it's used" with scenarios {
-  scenarios.run(main, autostart: false, () => {
-    // This has the new count of names, over the old pages.
-    mixed = seven_names[..3072] + six_names[3072..]
-    scenarios.write_file("r/pages", mixed)
+  // This has the new count of names, over the old pages.
+  mixed = before_ledgers_with_rampoor[..3072] + before_ledgers[3072..]
+  with_pages(mixed, () => {
     for arguments in ["find r x", "list r", "tree r", "check r", "add r x", "remove r x"] {
       expect is_damage(run_command(arguments))
     }
@@ -257,14 +266,13 @@ test "a register with no ledger is audited before it's used" with scenarios {
   })
 }
 
-// A build whose journals had no headers left this beside six_names, as it added Agra.
+// A build whose journals had no headers left this beside before_ledgers, as it added Agra.
 const agra_journal: [u8] = embed "golden/agra.journal"
 
 test "an earlier build's journal is finished, but not over later pages" with scenarios {
-  scenarios.run(main, autostart: false, () => {
-    scenarios.write_file("r/pages", six_names)
+  with_pages(before_ledgers, () => {
     scenarios.write_file("r/journal", agra_journal)
-    expect run_command("add r Puri") == CommandResult { stdout: "added: Puri\n" }
+    expect run_command("add r Puri") == printing(["added: Puri"])
     expect run_command("check r").stdout.starts_with("sound: 8 names")
 
     scenarios.write_file("r/journal", agra_journal)
@@ -275,32 +283,32 @@ test "an earlier build's journal is finished, but not over later pages" with sce
 
 test "an earlier build's journal is finished even by a command that changes nothing"
     with scenarios {
-  scenarios.run(main, autostart: false, () => {
-    scenarios.write_file("r/pages", six_names)
+  with_pages(before_ledgers, () => {
     scenarios.write_file("r/journal", agra_journal)
     expect run_command("add r Agra") == printing(["already on file: Agra"])
-    expect scenarios.read_file_bytes("r/journal") is none
+    expect not has_journal()
     expect run_command("check r").stdout.starts_with("sound: 7 names")
   })
 }
 
 test "an interrupted init leaves an empty register or none" with scenarios {
-  scenarios.run(main, autostart: false, () => check_all_or_nothing("init r", reads: reads))
+  with_machine(() => check_all_or_nothing("init r", reads: reads))
 }
 
 test "a change that only fits in the journal is reported as made, and is kept" with scenarios {
   with_full_register(() => {
     // This is room for the journal, but not for the three new pages as well.
     scenarios.main_host().edit_disk(disk => disk.free_bytes = 9 * 1024)
-    added = run_command("add r Rampoor")
-    expect added.exit_code == 0 and added.stdout == "added: Rampoor\n"
-    expect added.stderr.contains("the change is saved in the journal, but not yet in the pages")
+    stderr = "spellings: the change is saved in the journal, but not yet in the pages: "
+      + "\"r/pages\": the disk is full\n"
+
+    expect run_command("add r Rampoor") == CommandResult { ..printing(["added: Rampoor"]), stderr }
     expect run_command("find r Rampoor -n 1").stdout.starts_with("0\tRampoor\n")
 
     scenarios.main_host().edit_disk(disk => disk.free_bytes = 1 << 30)
-    expect run_command("add r Rampoor") == CommandResult { stdout: "already on file: Rampoor\n" }
-    expect scenarios.read_file_bytes("r/journal") is none
-    expect run_command("check r").stdout == "sound: 8 names in 7 pages, 3 levels\n"
+    expect run_command("add r Rampoor") == printing(["already on file: Rampoor"])
+    expect not has_journal()
+    expect run_command("check r") == printing(["sound: 8 names in 7 pages, 3 levels"])
   })
 }
 
@@ -318,7 +326,7 @@ test "two typists at once act as if one went after the other" with scenarios {
 
 test "of two inits at once, only one starts the register" with scenarios {
   other = each("init r --page-entries 4", "add r Rampur", "find r Rampur")
-  scenarios.run(main, autostart: false, () => check_concurrent("init r", other, reads: reads))
+  with_machine(() => check_concurrent("init r", other, reads: reads))
 }
 
 test "a journal isn't applied to pages that were put there from another register" with scenarios {
@@ -344,14 +352,14 @@ test "a list of names isn't put on file as one name" with scenarios {
       == refusal(2, "line 1 has a line break in it")
 
     expect run_command("add r 'Agra\nPuri'") == refusal(2, "name 1 has a line break in it")
-    expect run_command("add r 'Agra\r'") == CommandResult { stdout: "added: Agra\n" }
+    expect run_command("add r 'Agra\r'") == printing(["added: Agra"])
   })
 }
 
 test "lists that were joined together don't put a byte-order mark on file" with scenarios {
   with_register(() => {
     expect run_command("add r --from -", input: "\u{feff}Agra\r\n\u{feff}Rampur\r\n")
-      == CommandResult { stdout: "added: Agra\nalready on file: Rampur\n" }
+      == printing(["added: Agra", "already on file: Rampur"])
   })
 }
 
@@ -365,7 +373,7 @@ test "lists that were joined together have the names that each has alone" with s
   joined = lists.map(names => as_saved(names)).join("")
   with_register(() => {
     expect run_command("add r --from -", input: joined)
-      == CommandResult { stdout: "added: Agra\nadded: Puri\nadded: Kotla\n" }
+      == printing(["added: Agra", "added: Puri", "added: Kotla"])
   })
 }
 
@@ -408,12 +416,7 @@ const legacy_listing: List<Text> = [
   "\u{feff}Puri",
 ]
 
-fn with_legacy_register(scene: fn()) {
-  scenarios.run(main, autostart: false, () => {
-    scenarios.write_file("r/pages", legacy_pages)
-    scene()
-  })
-}
+fn with_legacy_register(scene: fn()) { with_pages(legacy_pages, scene) }
 
 fn listing() -> List<Text> { run_command("list r").stdout.lines().map(line => "{line}") }
 
@@ -428,7 +431,7 @@ test "legacy names keep their spellings and their letters" with scenarios {
 test "removing a name as it's listed takes off that one, and no look-alike" with scenarios {
   spelling = legacy_listing[each(0..legacy_listing.size)]
   with_legacy_register(() => {
-    expect run_command("remove r '{spelling}'") == CommandResult { stdout: "removed: {spelling}\n" }
+    expect run_command("remove r '{spelling}'") == printing(["removed: {spelling}"])
     expect listing() == legacy_listing.filter(other => other != spelling)
     expect run_command("check r").stdout.starts_with("sound: 10 names")
   })
@@ -436,17 +439,18 @@ test "removing a name as it's listed takes off that one, and no look-alike" with
 
 test "a legacy name that's in a batch twice doesn't take its look-alike with it" with scenarios {
   with_legacy_register(() => {
-    expect run_command("remove r Kot\u{200c}la Kot\u{200c}la") == CommandResult {
-      exit_code: 1,
-      stdout: "removed: Kot\u{200c}la\nnot on file: Kot\u{200c}la\n",
-    }
+    expect run_command("remove r Kot\u{200c}la Kot\u{200c}la")
+      == printing(["removed: Kot\u{200c}la", "not on file: Kot\u{200c}la"], exit_code: 1)
   })
 }
 
 test "a legacy spelling isn't put on file a second time" with scenarios {
   with_legacy_register(() => {
-    expect run_command("add r लक्ष्\u{200d}मीपुर Agra Kot\u{200c}la").stdout
-      == "already on file: लक्ष्\u{200d}मीपुर\nadded: Agra\nalready on file: Kot\u{200c}la\n"
+    expect run_command("add r लक्ष्\u{200d}मीपुर Agra Kot\u{200c}la") == printing([
+      "already on file: लक्ष्\u{200d}मीपुर",
+      "added: Agra",
+      "already on file: Kot\u{200c}la",
+    ])
   })
 }
 
@@ -455,7 +459,7 @@ test "a name that's pasted with invisible characters is the same name" with scen
     + "Rampur \u{200b} Kalan\nDeo\u{feff}garh\n"
 
   joined = "लक्ष्\u{200d}मीपुर"
-  scenarios.run(main, autostart: false, files: [("pasted.txt", pasted)], () => {
+  with_machine(files: [("pasted.txt", pasted)], () => {
     expect run_command("init r") == CommandResult {}
     expect run_command("add r --from pasted.txt") == printing([
       "added: Rampur",
@@ -551,7 +555,7 @@ test "a name of more than 100 letters refuses its batch" with scenarios {
 }
 
 test "the wrong file is refused before the register is even looked for" with scenarios {
-  scenarios.run(main, autostart: false, () => {
+  with_machine(() => {
     expect run_command("add nowhere --from -", input: "{"a".repeat(3000)}\n".repeat(66))
       == refusal(2, "line 1 has more than 100 letters")
   })
@@ -711,7 +715,7 @@ test "a find shows the official name that belongs in the court's order" with sce
     + "lakshmipur\tलक्ष्मीपुर\tLAXMI\u{200b}PUR\r\n"
     + "Luxmipore\tLachhmipur\tLakshmipur\tLaxmipura\r\nRampur\tRampore\r\n"
 
-  scenarios.run(main, autostart: false, files: [("sheet.txt", sheet)], () => {
+  with_machine(files: [("sheet.txt", sheet)], () => {
     expect run_command("init v") == CommandResult {}
     expect run_command("add v Lakshmipur Laxmipur Rampur")
       == printing(["added: Lakshmipur", "added: Laxmipur", "added: Rampur"])
@@ -793,7 +797,7 @@ fn expect_same_as(plain: PlainRegister, name: Str) {
 
 test "the commands agree with a plain register" (seed: u32) with scenarios {
   set_time_limit(120s)
-  scenarios.run(main, autostart: false, () => {
+  with_machine(() => {
     var rng = random.new(seed), plain = PlainRegister()
     _ = run_command("init r --page-entries 3")
     for step in 0..20 {
@@ -859,7 +863,7 @@ test "blocks from before a change never give a wrong village" with scenarios {
     right = CommandResult { stdout: change.villages }
     expect run_command("villages r") == right
     for mixed in mixtures(read_pages(), older) {
-      scenarios.write_file("r/pages", mixed)
+      write_pages(mixed)
       expect is_damage(run_command("check r"))
       answer = run_command("villages r")
       expect answer == right or is_damage(answer)
@@ -884,7 +888,7 @@ test "cleaning out keeps the links of good names that have a joiner" with scenar
 }
 
 test "a typist corrects an unlinked name, an official name and a variant" with scenarios {
-  scenarios.run(main, autostart: false, () => {
+  with_machine(() => {
     expect run_command("init w") == CommandResult {}
     expect run_command("add w rampur Deogrh Raipur")
       == printing(["added: rampur", "added: Deogrh", "added: Raipur"])
@@ -1047,7 +1051,7 @@ test "each rename that's tried under faults reshapes the tree as it's meant to" 
   change = each(Rename.all)
   with_full_villages(() => {
     expect run_command(change.arguments).stdout.starts_with("renamed: ")
-    expect run_command("check r").stdout == "sound: {change.census}\n"
+    expect run_command("check r") == printing(["sound: {change.census}"])
   })
 }
 
@@ -1069,27 +1073,22 @@ test "a typist who renames takes turns with one who uses either spelling" with s
 test "a spreadsheet's row isn't taken for one name, but a column of names is read" with scenarios {
   sheet = "Deogarh\r\nRampur\tRampore\tरामपुर\r\n"
   column = "\tAgra\t\t\r\n\t\t\r\nRampur\t\u{200b}\r\n\u{200b}\tRampur  Kalan\r\n\"Kota\"\r\n"
-  scenarios.run(
-    main,
-    autostart: false,
-    files: [("sheet.txt", sheet), ("column.txt", column)],
-    () => {
-      expect run_command("init t") == CommandResult {}
-      expect run_command("add t --from sheet.txt") == refusal(2, "line 2 has a tab in it")
-      expect run_command("add t --from column.txt")
-        == printing(["added: Agra", "added: Rampur", "added: Rampur Kalan", "added: \"Kota\""])
+  with_machine(files: [("sheet.txt", sheet), ("column.txt", column)], () => {
+    expect run_command("init t") == CommandResult {}
+    expect run_command("add t --from sheet.txt") == refusal(2, "line 2 has a tab in it")
+    expect run_command("add t --from column.txt")
+      == printing(["added: Agra", "added: Rampur", "added: Rampur Kalan", "added: \"Kota\""])
 
-      expect run_command("link t Rampur 'Rampore\tRampoor'") == refusal(2, "name 2 has a tab in it")
-      expect run_command("rename t Agra 'Rampore \t\u{200b} Rampur'")
-        == refusal(2, "the new name has a tab in it")
+    expect run_command("link t Rampur 'Rampore\tRampoor'") == refusal(2, "name 2 has a tab in it")
+    expect run_command("rename t Agra 'Rampore \t\u{200b} Rampur'")
+      == refusal(2, "the new name has a tab in it")
 
-      expect run_command("remove t Agra 'Rampur\tKalan'") == refusal(2, "name 2 has a tab in it")
-      expect run_command("rename t Rampur\u{200b} 'Raampur\t'")
-        == printing(["renamed: Rampur -> Raampur"])
+    expect run_command("remove t Agra 'Rampur\tKalan'") == refusal(2, "name 2 has a tab in it")
+    expect run_command("rename t Rampur\u{200b} 'Raampur\t'")
+      == printing(["renamed: Rampur -> Raampur"])
 
-      expect run_command("list t") == printing(["\"Kota\"", "Agra", "Raampur", "Rampur Kalan"])
-    },
-  )
+    expect run_command("list t") == printing(["\"Kota\"", "Agra", "Raampur", "Rampur Kalan"])
+  })
 }
 
 test "wherever a command takes a name, a tab inside it refuses the command" with scenarios {
@@ -1149,7 +1148,7 @@ test "a find that waits for a long add only says so, and then answers" with scen
 const before_links: [u8] = embed "golden/before-links.pages"
 
 test "a register from before links isn't upgraded by changing nothing" with scenarios {
-  scenarios.run(main, autostart: false, files: [("r/pages", before_links)], () => {
+  with_pages(before_links, () => {
     expect run_command("remove r Nowhere") == printing(["not on file: Nowhere"], exit_code: 1)
     expect run_command("add r Agra") == printing(["already on file: Agra"])
     expect run_command("rename r Agra Agra") == printing(["unchanged: Agra"])
@@ -1159,13 +1158,13 @@ test "a register from before links isn't upgraded by changing nothing" with scen
 
 test "an older register is upgraded if a name or a link changes, and otherwise isn't touched"
     with scenarios {
-  older = each(six_names, legacy_pages, before_links)
+  older = each(before_ledgers, legacy_pages, before_links)
   (first, second) = (each("Agra", "Rampur", "Nowhere"), each("Agra", "AGRA", "Rampur", "RAMPUR"))
   command = each("add", "remove", "rename", "link", "unlink")
-  scenarios.run(main, autostart: false, files: [("r/pages", older)], () => {
+  with_pages(older, () => {
     before = link_reads.map(question => run_command(question))
     _ = run_command("{command} r {first} {second}")
-    expect scenarios.read_file_bytes("r/journal") is none
+    expect not has_journal()
     if link_reads.map(question => run_command(question)) == before {
       expect read_pages() == older
     } else {
