@@ -178,27 +178,77 @@ fn with_full_register(scene: fn()) {
   })
 }
 
-// The long name's joiners make its page take a second block.
-table Change     | arguments: Text                        | census: Str {
-  split_root     | "add r Rampoor"                        | "8 names in 7 pages, 3 levels"
-  long_name      | "add r Kotl{"a\u{200d}\u{200d}\u{200d}\u{200d}".repeat(96)}" | "8 names in 4 pages, 2 levels"
-  representative | "remove r Rampur"                      | "6 names in 4 pages, 2 levels"
-  lower_root     | "remove r Deogarh Devgarh Kotla Kotli" | "3 names in 1 page, 1 level"
+// The links take two pages under a root, and Rampur is a representative.
+fn with_full_villages(scene: fn()) {
+  with_full_register(() => {
+    sheet = "Rampur\tRaampur\tRampura\nDevgarh\tDeogarh"
+    expect run_command("link r --from -", input: sheet).exit_code == 0
+    scene()
+  })
 }
 
-const reads: List<Text> = ["tree r", "check r", "find r Rampoor"]
+// The changes that are tried under faults, damage and races.
+table Change            | arguments: Text                        | verb: Str  | has_links: Bool {
+  add_splitting         | "add r Rampoor"                        | "added"    | false
+  add_long              | "add r {long_name}"                    | "added"    | false
+  remove_representative | "remove r Rampur"                      | "removed"  | false
+  remove_lowering       | "remove r Deogarh Devgarh Kotla Kotli" | "removed"  | false
+  remove_village        | "remove r Raampur Rampur Rampura"      | "removed"  | true
+  link_splitting        | "link r Rampur Rampoor"                | "added"    | true
+  link_merging          | "link r Devgarh Rampur"                | "linked"   | true
+  unlink                | "unlink r Deogarh Rampura"             | "unlinked" | true
+  rename_official       | "rename r Rampur RAMPUR"               | "renamed"  | true
+  rename_splitting      | "rename r Deogarh Rampoor"             | "renamed"  | true
+}
 
-test "each change that's tried under faults reshapes the tree as it's meant to" with scenarios {
+// Its joiners make its page take a second block.
+const long_name: Text = "Kotl" + "a\u{200d}\u{200d}\u{200d}\u{200d}".repeat(96)
+
+fn with_register_for(change: Change, scene: fn()) {
+  if change.has_links { with_full_villages(scene) } else { with_full_register(scene) }
+}
+
+// The commands that show a register's state.
+const tree_reads: List<Text> = ["tree r", "check r", "find r Rampoor"]
+const link_reads: List<Text> = ["list r", "villages r", "check r"]
+
+fn Change.reads(self) -> [Text] {
+  if @has_links { link_reads } else { tree_reads }
+}
+
+table census_after(change: Change) -> Str {
+  :add_splitting or :link_splitting            => "8 names in 7 pages, 3 levels"
+  :add_long                                    => "8 names in 4 pages, 2 levels"
+  :remove_representative                       => "6 names in 4 pages, 2 levels"
+  :remove_lowering                             => "3 names in 1 page, 1 level"
+  :remove_village                              => "4 names in 3 pages, 2 levels"
+  :link_merging or :unlink or :rename_official => "7 names in 4 pages, 2 levels"
+  :rename_splitting                            => "7 names in 7 pages, 3 levels"
+}
+
+table villages_after(change: Change) -> List<Text> {
+  :remove_village   => ["Devgarh\tDeogarh"]
+  :link_splitting   => ["Devgarh\tDeogarh", "Rampur\tRaampur\tRampoor\tRampura"]
+  :link_merging     => ["Devgarh\tDeogarh\tRaampur\tRampur\tRampura"]
+  :unlink           => ["Rampur\tRaampur"]
+  :rename_official  => ["Devgarh\tDeogarh", "RAMPUR\tRaampur\tRampura"]
+  :rename_splitting => ["Devgarh\tRampoor", "Rampur\tRaampur\tRampura"]
+  else              => []
+}
+
+test "each change leaves the tree and the villages as it's meant to" with scenarios {
   change = each(Change.all)
-  with_full_register(() => {
-    expect run_command(change.arguments).exit_code == 0
-    expect run_command("check r") == printing(["sound: {change.census}"])
+  with_register_for(change, () => {
+    outcome = run_command(change.arguments)
+    expect outcome.exit_code == 0 and outcome.stdout.starts_with("{change.verb}: ")
+    expect run_command("check r") == printing(["sound: {census_after(change)}"])
+    expect run_command("villages r") == printing(villages_after(change))
   })
 }
 
 test "a kill, a power cut or a failing disk leaves all of a change or none" with scenarios {
   change = each(Change.all)
-  with_full_register(() => check_all_or_nothing(change.arguments, reads: reads))
+  with_register_for(change, () => check_all_or_nothing(change.arguments, reads: change.reads()))
 }
 
 // The pages with a run of blocks as they were in `other`, for each run that makes a third version.
@@ -222,16 +272,18 @@ fn is_damage(outcome: CommandResult) -> Bool {
 
 test "blocks from before a change never give a wrong answer, and check finds them" with scenarios {
   change = each(Change.all)
-  question = each("list r", "tree r", "find r Rampoor -n 1", "find r Kotla")
-  with_full_register(() => {
+  questions = ["list r", "tree r", "find r Rampoor -n 1", "find r Kotla", "villages r"]
+  with_register_for(change, () => {
     older = read_pages()
     expect run_command(change.arguments).exit_code == 0
-    right = run_command(question)
+    right = questions.map(question => run_command(question))
     for mixed in mixtures(read_pages(), older) {
       write_pages(mixed)
       expect is_damage(run_command("check r"))
-      answer = run_command(question)
-      expect answer == right or is_damage(answer)
+      for at, question in questions {
+        answer = run_command(question)
+        expect answer == right[at] or is_damage(answer)
+      }
     }
   })
 }
@@ -292,7 +344,7 @@ test "an earlier build's journal is finished even by a command that changes noth
 }
 
 test "an interrupted init leaves an empty register or none" with scenarios {
-  with_machine(() => check_all_or_nothing("init r", reads: reads))
+  with_machine(() => check_all_or_nothing("init r", reads: tree_reads))
 }
 
 test "a change that only fits in the journal is reported as made, and is kept" with scenarios {
@@ -321,12 +373,12 @@ table Typist | arguments: Str {
 
 test "two typists at once act as if one went after the other" with scenarios {
   (first, second) = (each(Typist.all), each(Typist.all))
-  with_full_register(() => check_concurrent(first.arguments, second.arguments, reads: reads))
+  with_full_register(() => check_concurrent(first.arguments, second.arguments, reads: tree_reads))
 }
 
 test "of two inits at once, only one starts the register" with scenarios {
   other = each("init r --page-entries 4", "add r Rampur", "find r Rampur")
-  with_machine(() => check_concurrent("init r", other, reads: reads))
+  with_machine(() => check_concurrent("init r", other, reads: tree_reads))
 }
 
 test "a journal isn't applied to pages that were put there from another register" with scenarios {
@@ -825,49 +877,10 @@ test "the commands agree with a plain register" (seed: u32) with scenarios {
   })
 }
 
-// The links take two pages under a root, and Rampur is a representative.
-fn with_full_villages(scene: fn()) {
-  with_full_register(() => {
-    sheet = "Rampur\tRaampur\tRampura\nDevgarh\tDeogarh"
-    expect run_command("link r --from -", input: sheet).exit_code == 0
-    scene()
-  })
-}
-
-table Relink | arguments: Str                    | villages: Str {
-  splitting  | "link r Rampur Rampoor"           | "Devgarh\tDeogarh\nRampur\tRaampur\tRampoor\tRampura\n"
-  merging    | "link r Devgarh Rampur"           | "Devgarh\tDeogarh\tRaampur\tRampur\tRampura\n"
-  unlinking  | "unlink r Deogarh Rampura"        | "Rampur\tRaampur\n"
-  removing   | "remove r Raampur Rampur Rampura" | "Devgarh\tDeogarh\n"
-}
-
-const link_reads: List<Text> = ["list r", "villages r", "check r"]
-
-test "names and links are saved together or not at all, whatever fails" with scenarios {
-  change = each(Relink.all)
-  with_full_villages(() => check_all_or_nothing(change.arguments, reads: link_reads))
-}
-
 test "a typist who links takes turns with one who changes the same village" with scenarios {
-  other = each(Relink.all)
+  other = each(Change.link_splitting, :link_merging, :unlink, :remove_village)
   with_full_villages(() => {
-    check_concurrent(Relink.splitting.arguments, other.arguments, reads: link_reads)
-  })
-}
-
-test "blocks from before a change never give a wrong village" with scenarios {
-  change = each(Relink.all)
-  with_full_villages(() => {
-    older = read_pages()
-    expect run_command(change.arguments).exit_code == 0
-    right = CommandResult { stdout: change.villages }
-    expect run_command("villages r") == right
-    for mixed in mixtures(read_pages(), older) {
-      write_pages(mixed)
-      expect is_damage(run_command("check r"))
-      answer = run_command("villages r")
-      expect answer == right or is_damage(answer)
-    }
+    check_concurrent(Change.link_splitting.arguments, other.arguments, reads: link_reads)
   })
 }
 
@@ -1042,24 +1055,6 @@ test "rename refuses whatever remove takes for a legacy name, and otherwise mean
   })
 }
 
-table Rename | arguments: Str             | census: Str {
-  official   | "rename r Rampur RAMPUR"   | "7 names in 4 pages, 2 levels"
-  split_root | "rename r Deogarh Rampoor" | "7 names in 7 pages, 3 levels"
-}
-
-test "each rename that's tried under faults reshapes the tree as it's meant to" with scenarios {
-  change = each(Rename.all)
-  with_full_villages(() => {
-    expect run_command(change.arguments).stdout.starts_with("renamed: ")
-    expect run_command("check r") == printing(["sound: {change.census}"])
-  })
-}
-
-test "a rename is saved whole or not at all, whatever fails" with scenarios {
-  change = each(Rename.all)
-  with_full_villages(() => check_all_or_nothing(change.arguments, reads: link_reads))
-}
-
 test "a typist who renames takes turns with one who uses either spelling" with scenarios {
   other = each(
     "rename r Kotla Rampoor",
@@ -1067,7 +1062,9 @@ test "a typist who renames takes turns with one who uses either spelling" with s
     "link r Kotla Rampoor",
     "find r Deogarh",
   )
-  with_full_villages(() => check_concurrent(Rename.split_root.arguments, other, reads: link_reads))
+  with_full_villages(
+    () => check_concurrent(Change.rename_splitting.arguments, other, reads: link_reads)
+  )
 }
 
 test "a spreadsheet's row isn't taken for one name, but a column of names is read" with scenarios {
