@@ -94,7 +94,7 @@ claim before search.closest(_, query, _) { 1 <= query.size <= 100 }
 claim before io.lock(_, wait, _) { wait < forever }
 claim before io.File.lock(_, wait, _) { wait < forever }
 
-fn main() -> u8 {
+pub fn main() -> u8 {
   // Only a commit writes to a register, so its claims cover every write.
   claim never uses files except [files.read, blocks.open, blocks.BlockFile.commit]
 

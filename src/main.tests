@@ -1,43 +1,13 @@
 // These tests run the real main on a simulated machine.
 import random
-import server/scenarios {
-  CommandResult, check_all_or_nothing, check_concurrent, run_command, start_command,
-}
 import unicode
+import server/scenarios { CommandResult, run_command, start_command }
 import ./plain_register { PlainRegister }
 import ./samples { crowded_word }
-
-const name_list = "Raampur\nDevgarh\r\n\n Rampura\nDeogarh\nRampur\nDeogadh"
-
-fn with_machine(files: [(Str, [u8])] = [], scene: fn()) {
-  scenarios.run(main, autostart: false, files: files, scene)
-}
-
-fn with_pages(pages: [u8], scene: fn()) { with_machine(files: [("r/pages", pages)], scene) }
-
-// Starts with a register in r, whose pages are represented by Rampur and Deogarh.
-fn with_register(scene: fn()) {
-  with_machine(files: [("villages", name_list)], () => {
-    expect run_command("init r --page-entries 5") == CommandResult {}
-    expect run_command("add r --from villages").exit_code == 0
-    scene()
-  })
-}
-
-fn read_pages() -> List<u8> {
-  scenarios.read_file_bytes("r/pages") else panic("the register was just made")
-}
-
-fn write_pages(pages: [u8]) { scenarios.write_file("r/pages", pages) }
-
-fn has_journal() -> Bool { scenarios.read_file_bytes("r/journal") is not none }
-
-fn printing(lines: [Text], exit_code: u8 = 0) -> CommandResult {
-  CommandResult { exit_code, stdout: lines.map(line => "{line}\n").join("") }
-}
-
-fn refusal(exit_code: u8, message: Str) -> CommandResult {
-  CommandResult { exit_code, stderr: "spellings: {message}\n" }
+import ./tests/changes { link_reads }
+import ./tests/helpers {
+  has_journal, is_damage, legacy_pages, listing, printing, read_pages, refusal, with_machine,
+  with_pages, with_register, with_villages, write_pages,
 }
 
 test "a typist adds, finds and removes names" with scenarios {
@@ -111,36 +81,6 @@ test "a removed representative still heads its page, but isn't on file" with sce
   })
 }
 
-test "damage to any block is reported by each command that needs it" with scenarios {
-  block = each(0, 2, 3, 4, 5, 6)  // All but the list of free blocks, which a reader doesn't need.
-  with_register(() => {
-    var pages = read_pages()
-    pages[block * 1024 + 20] ^= 1
-    write_pages(pages)
-    message = "the register is damaged: the checksum of block {block} is wrong"
-    for arguments in ["find r x -n 9", "list r", "tree r", "check r", "add r Rampur Deogarh"] {
-      expect run_command(arguments) == refusal(3, message)
-    }
-
-    expect read_pages() == pages
-  })
-}
-
-test "pages that are cut short, even to nothing, are reported and left alone" with scenarios {
-  size = each(0, 1, 1023)
-  with_register(() => {
-    pages = read_pages()
-    write_pages(pages[..size])
-    for arguments in ["find r x", "list r", "tree r", "check r", "add r x", "remove r x"] {
-      expect run_command(arguments)
-        == refusal(3, "the register is damaged: the file ends before block 0")
-    }
-
-    expect run_command("init r") == refusal(2, "that folder already has a register")
-    expect read_pages() == pages[..size]
-  })
-}
-
 test "a bad request is refused, and changes nothing" with scenarios {
   with_register(() => {
     before = read_pages()
@@ -165,126 +105,6 @@ test "a reader that goes away ends the tool with 141" with scenarios {
     process = start_command("find r Rampur")
     process.close_output()
     expect process.wait_for_exit(1m) == 141
-  })
-}
-
-// Starts with a full root over full pages, so that one more name splits at both levels.
-fn with_full_register(scene: fn()) {
-  with_machine(() => {
-    _ = run_command("init r --page-entries 3")
-    _ = run_command("add r Rampur Raampur Deogarh Devgarh Kotla Kotli Rampura")
-    expect run_command("check r") == printing(["sound: 7 names in 4 pages, 2 levels"])
-    scene()
-  })
-}
-
-// The links take two pages under a root, and Rampur is a representative.
-fn with_full_villages(scene: fn()) {
-  with_full_register(() => {
-    sheet = "Rampur\tRaampur\tRampura\nDevgarh\tDeogarh"
-    expect run_command("link r --from -", input: sheet).exit_code == 0
-    scene()
-  })
-}
-
-// The changes that are tried under faults, damage and races.
-table Change            | arguments: Text                        | verb: Str  | has_links: Bool {
-  add_splitting         | "add r Rampoor"                        | "added"    | false
-  add_long              | "add r {long_name}"                    | "added"    | false
-  remove_representative | "remove r Rampur"                      | "removed"  | false
-  remove_lowering       | "remove r Deogarh Devgarh Kotla Kotli" | "removed"  | false
-  remove_village        | "remove r Raampur Rampur Rampura"      | "removed"  | true
-  link_splitting        | "link r Rampur Rampoor"                | "added"    | true
-  link_merging          | "link r Devgarh Rampur"                | "linked"   | true
-  unlink                | "unlink r Deogarh Rampura"             | "unlinked" | true
-  rename_official       | "rename r Rampur RAMPUR"               | "renamed"  | true
-  rename_splitting      | "rename r Deogarh Rampoor"             | "renamed"  | true
-}
-
-// Its joiners make its page take a second block.
-const long_name: Text = "Kotl" + "a\u{200d}\u{200d}\u{200d}\u{200d}".repeat(96)
-
-fn with_register_for(change: Change, scene: fn()) {
-  if change.has_links { with_full_villages(scene) } else { with_full_register(scene) }
-}
-
-// The commands that show a register's state.
-const tree_reads: List<Text> = ["tree r", "check r", "find r Rampoor"]
-const link_reads: List<Text> = ["list r", "villages r", "check r"]
-
-fn Change.reads(self) -> [Text] {
-  if @has_links { link_reads } else { tree_reads }
-}
-
-table census_after(change: Change) -> Str {
-  :add_splitting or :link_splitting            => "8 names in 7 pages, 3 levels"
-  :add_long                                    => "8 names in 4 pages, 2 levels"
-  :remove_representative                       => "6 names in 4 pages, 2 levels"
-  :remove_lowering                             => "3 names in 1 page, 1 level"
-  :remove_village                              => "4 names in 3 pages, 2 levels"
-  :link_merging or :unlink or :rename_official => "7 names in 4 pages, 2 levels"
-  :rename_splitting                            => "7 names in 7 pages, 3 levels"
-}
-
-table villages_after(change: Change) -> List<Text> {
-  :remove_village   => ["Devgarh\tDeogarh"]
-  :link_splitting   => ["Devgarh\tDeogarh", "Rampur\tRaampur\tRampoor\tRampura"]
-  :link_merging     => ["Devgarh\tDeogarh\tRaampur\tRampur\tRampura"]
-  :unlink           => ["Rampur\tRaampur"]
-  :rename_official  => ["Devgarh\tDeogarh", "RAMPUR\tRaampur\tRampura"]
-  :rename_splitting => ["Devgarh\tRampoor", "Rampur\tRaampur\tRampura"]
-  else              => []
-}
-
-test "each change leaves the tree and the villages as it's meant to" with scenarios {
-  change = each(Change.all)
-  with_register_for(change, () => {
-    outcome = run_command(change.arguments)
-    expect outcome.exit_code == 0 and outcome.stdout.starts_with("{change.verb}: ")
-    expect run_command("check r") == printing(["sound: {census_after(change)}"])
-    expect run_command("villages r") == printing(villages_after(change))
-  })
-}
-
-test "a kill, a power cut or a failing disk leaves all of a change or none" with scenarios {
-  change = each(Change.all)
-  with_register_for(change, () => check_all_or_nothing(change.arguments, reads: change.reads()))
-}
-
-// The pages with a run of blocks as they were in `other`, for each run that makes a third version.
-fn mixtures(pages: [u8], other: [u8]) -> Set<List<u8>> {
-  var found = Set<List<u8>>()
-  for end in 1024..=min(pages.size, other.size) by 1024 {
-    for start in 0..end by 1024 {
-      mixed = pages[..start] + other[start..end] + pages[end..]
-      if mixed != pages and not mixed.starts_with(other) { found.add(mixed) }
-    }
-  }
-
-  found
-}
-
-fn is_damage(outcome: CommandResult) -> Bool {
-  outcome.exit_code == 3
-    and outcome.stdout == ""
-    and outcome.stderr.starts_with("spellings: the register is damaged: ")
-}
-
-test "blocks from before a change never give a wrong answer, and check finds them" with scenarios {
-  change = each(Change.all)
-  questions = ["list r", "tree r", "find r Rampoor -n 1", "find r Kotla", "villages r"]
-  with_register_for(change, () => {
-    older = read_pages()
-    expect run_command(change.arguments).exit_code == 0
-    right = questions.map(question => run_command(question))
-    for mixed in mixtures(read_pages(), older) {
-      write_pages(mixed)
-      expect is_damage(run_command("check r"))
-      for at, question in questions {
-        answer = run_command(question)
-        expect answer == right[at] or is_damage(answer)
-      }
-    }
   })
 }
 
@@ -343,61 +163,6 @@ test "an earlier build's journal is finished even by a command that changes noth
   })
 }
 
-test "an interrupted init leaves an empty register or none" with scenarios {
-  with_machine(() => check_all_or_nothing("init r", reads: tree_reads))
-}
-
-test "a change that only fits in the journal is reported as made, and is kept" with scenarios {
-  with_full_register(() => {
-    // This is room for the journal, but not for the three new pages as well.
-    scenarios.main_host().edit_disk(disk => disk.free_bytes = 9 * 1024)
-    stderr = "spellings: the change is saved in the journal, but not yet in the pages: "
-      + "\"r/pages\": the disk is full\n"
-
-    expect run_command("add r Rampoor") == CommandResult { ..printing(["added: Rampoor"]), stderr }
-    expect run_command("find r Rampoor -n 1").stdout.starts_with("0\tRampoor\n")
-
-    scenarios.main_host().edit_disk(disk => disk.free_bytes = 1 << 30)
-    expect run_command("add r Rampoor") == printing(["already on file: Rampoor"])
-    expect not has_journal()
-    expect run_command("check r") == printing(["sound: 8 names in 7 pages, 3 levels"])
-  })
-}
-
-table Typist | arguments: Str {
-  splitting  | "add r Rampoor"
-  adding     | "add r Kotlaa Rampoor"
-  removing   | "remove r Rampur Kotla Kotli"
-  finding    | "find r Rampoor"
-}
-
-test "two typists at once act as if one went after the other" with scenarios {
-  (first, second) = (each(Typist.all), each(Typist.all))
-  with_full_register(() => check_concurrent(first.arguments, second.arguments, reads: tree_reads))
-}
-
-test "of two inits at once, only one starts the register" with scenarios {
-  other = each("init r --page-entries 4", "add r Rampur", "find r Rampur")
-  with_machine(() => check_concurrent("init r", other, reads: tree_reads))
-}
-
-test "a journal isn't applied to pages that were put there from another register" with scenarios {
-  with_register(() => {
-    _ = run_command("init s")
-    scenarios.main_host().edit_disk(disk => disk.syncs_before_failure = 2)
-    expect run_command("add s Agra").stderr.contains("saved in the journal")
-    scenarios.main_host().edit_disk(disk => disk.syncs_before_failure = none)
-
-    scenarios.write_file("s/pages", read_pages())
-    for arguments in ["find s x", "list s", "tree s", "check s", "add s x", "remove s x"] {
-      expect run_command(arguments)
-        == refusal(3, "the register is damaged: the journal belongs to another copy of the pages")
-    }
-
-    expect scenarios.read_file_bytes("s/pages") == read_pages()
-  })
-}
-
 test "a list of names isn't put on file as one name" with scenarios {
   with_register(() => {
     expect run_command("add r --from -", input: "Agra\rPuri\rKotla\r")
@@ -451,9 +216,6 @@ test "however a batch is given, each of its names is answered or it's refused" w
   })
 }
 
-// A build that took invisible characters for letters, and names of any length, made this.
-const legacy_pages: [u8] = embed "golden/legacy-names.pages"
-
 const legacy_listing: List<Text> = [
   "a".repeat(101),
   "Deo\u{ad}garh",
@@ -469,8 +231,6 @@ const legacy_listing: List<Text> = [
 ]
 
 fn with_legacy_register(scene: fn()) { with_pages(legacy_pages, scene) }
-
-fn listing() -> List<Text> { run_command("list r").stdout.lines().map(line => "{line}") }
 
 test "legacy names keep their spellings and their letters" with scenarios {
   with_legacy_register(() => {
@@ -620,17 +380,6 @@ test "legacy names are cleaned out by removing them and adding them again" with 
     expect run_command("add r --from -", input: suspects).exit_code == 0
     expect listing() == ["Deogarh", "Kotla", "Puri", "Rampur", "लक्ष्\u{200d}मीपुर"]
     expect run_command("find r लक्ष्मीपुर").stdout.starts_with("0\t")
-  })
-}
-
-// Starts with two villages, whose official names are the representatives.
-fn with_villages(scene: fn()) {
-  with_register(() => {
-    expect run_command("link r rampur RAMPURA Raampur")
-      == printing(["linked: Rampura -> Rampur", "linked: Raampur -> Rampur"])
-
-    expect run_command("link r Deogarh Devgarh") == printing(["linked: Devgarh -> Deogarh"])
-    scene()
   })
 }
 
@@ -877,13 +626,6 @@ test "the commands agree with a plain register" (seed: u32) with scenarios {
   })
 }
 
-test "a typist who links takes turns with one who changes the same village" with scenarios {
-  other = each(Change.link_splitting, :link_merging, :unlink, :remove_village)
-  with_full_villages(() => {
-    check_concurrent(Change.link_splitting.arguments, other.arguments, reads: link_reads)
-  })
-}
-
 test "cleaning out keeps the links of good names that have a joiner" with scenarios {
   sheet: List<Text> = ["Ag\u{200d}ra\tKotla", "Rampur\tPuri\tRam\u{200c}poor"]
   with_legacy_register(() => {
@@ -1055,18 +797,6 @@ test "rename refuses whatever remove takes for a legacy name, and otherwise mean
   })
 }
 
-test "a typist who renames takes turns with one who uses either spelling" with scenarios {
-  other = each(
-    "rename r Kotla Rampoor",
-    "rename r Devgarh Agra",
-    "link r Kotla Rampoor",
-    "find r Deogarh",
-  )
-  with_full_villages(
-    () => check_concurrent(Change.rename_splitting.arguments, other, reads: link_reads)
-  )
-}
-
 test "a spreadsheet's row isn't taken for one name, but a column of names is read" with scenarios {
   sheet = "Deogarh\r\nRampur\tRampore\tरामपुर\r\n"
   column = "\tAgra\t\t\r\n\t\t\r\nRampur\t\u{200b}\r\n\u{200b}\tRampur  Kalan\r\n\"Kota\"\r\n"
@@ -1114,30 +844,6 @@ test "wherever a command takes a name, a tab inside it refuses the command" with
     }
 
     expect read_pages() == before
-  })
-}
-
-const waiting_notice = "spellings: waiting for another command to finish\n"
-
-// Starts a change, and suspends it while it has its turn.
-fn suspended(arguments: Str) -> scenarios.HostProcess {
-  scenarios.set_disk_fault(:slow(200ms))
-  process = start_command(arguments)
-  scenarios.wait(100ms)
-  process.signal(:stop)
-  scenarios.set_disk_fault(:ok)
-  process
-}
-
-test "a find that waits for a long add only says so, and then answers" with scenarios {
-  with_register(() => {
-    adding = suspended("add r Agra")
-    finding = start_command("find r Agra -n 1")
-    expect finding.wait_for_exit(15s) is none
-    expect finding.stderr() == waiting_notice
-    adding.signal(:cont)
-    expect finding.wait_for_exit(1s) == 0 and finding.stdout().starts_with("0\tAgra\n")
-    expect finding.stderr() == waiting_notice and adding.stderr() == ""
   })
 }
 
