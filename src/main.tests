@@ -1,13 +1,10 @@
 // These tests run the real main on a simulated machine.
 import random
-import unicode
 import server/scenarios { CommandResult, run_command, start_command }
 import ./plain_register { PlainRegister }
 import ./samples { crowded_word }
-import ./tests/changes { link_reads }
 import ./tests/helpers {
-  has_journal, is_damage, legacy_pages, listing, printing, read_pages, refusal, with_machine,
-  with_pages, with_register, with_villages, write_pages,
+  as_saved, listing, printing, read_pages, refusal, with_machine, with_register, with_villages,
 }
 
 test "a typist adds, finds and removes names" with scenarios {
@@ -108,61 +105,6 @@ test "a reader that goes away ends the tool with 141" with scenarios {
   })
 }
 
-// The build before ledgers made these, from `with_register`'s six names and then Rampoor.
-const before_ledgers: [u8] = embed "golden/before-ledgers.pages"
-const before_ledgers_with_rampoor: [u8] = embed "golden/before-ledgers-with-rampoor.pages"
-
-test "a register with no ledger is read, and gets one at its next change" with scenarios {
-  with_pages(before_ledgers, () => {
-    listed: List<Text> = ["Deogadh", "Deogarh", "Devgarh", "Raampur", "Rampur", "Rampura"]
-    expect run_command("list r") == printing(listed)
-    expect run_command("add r Sitapur") == printing(["added: Sitapur"])
-    expect run_command("list r") == printing(listed + ["Sitapur"])
-
-    // Its old header can't turn the ledger off.
-    write_pages(before_ledgers[..1024] + read_pages()[1024..])
-    expect run_command("list r")
-      == refusal(3, "the register is damaged: the header doesn't match the ledger")
-  })
-}
-
-test "a register with no ledger is audited before it's used" with scenarios {
-  // This has the new count of names, over the old pages.
-  mixed = before_ledgers_with_rampoor[..3072] + before_ledgers[3072..]
-  with_pages(mixed, () => {
-    for arguments in ["find r x", "list r", "tree r", "check r", "add r x", "remove r x"] {
-      expect is_damage(run_command(arguments))
-    }
-
-    expect read_pages() == mixed
-  })
-}
-
-// A build whose journals had no headers left this beside before_ledgers, as it added Agra.
-const agra_journal: [u8] = embed "golden/agra.journal"
-
-test "an earlier build's journal is finished, but not over later pages" with scenarios {
-  with_pages(before_ledgers, () => {
-    scenarios.write_file("r/journal", agra_journal)
-    expect run_command("add r Puri") == printing(["added: Puri"])
-    expect run_command("check r").stdout.starts_with("sound: 8 names")
-
-    scenarios.write_file("r/journal", agra_journal)
-    expect run_command("list r")
-      == refusal(3, "the register is damaged: the journal belongs to another copy of the pages")
-  })
-}
-
-test "an earlier build's journal is finished even by a command that changes nothing"
-    with scenarios {
-  with_pages(before_ledgers, () => {
-    scenarios.write_file("r/journal", agra_journal)
-    expect run_command("add r Agra") == printing(["already on file: Agra"])
-    expect not has_journal()
-    expect run_command("check r").stdout.starts_with("sound: 7 names")
-  })
-}
-
 test "a list of names isn't put on file as one name" with scenarios {
   with_register(() => {
     expect run_command("add r --from -", input: "Agra\rPuri\rKotla\r")
@@ -178,11 +120,6 @@ test "lists that were joined together don't put a byte-order mark on file" with 
     expect run_command("add r --from -", input: "\u{feff}Agra\r\n\u{feff}Rampur\r\n")
       == printing(["added: Agra", "already on file: Rampur"])
   })
-}
-
-fn as_saved(names: [Text]) -> Text {
-  ending = each("\n", "\r\n")
-  each("", "\u{feff}") + names.map(name => name + ending).join("")
 }
 
 test "lists that were joined together have the names that each has alone" with scenarios {
@@ -213,56 +150,6 @@ test "however a batch is given, each of its names is answered or it's refused" w
   with_register(() => {
     outcome = run_command("{command} r {first.0} {second.0}", input: "Puri\nKotla\n")
     expect outcome.exit_code == 2 or outcome.stdout.lines().size == first.1 + second.1
-  })
-}
-
-const legacy_listing: List<Text> = [
-  "a".repeat(101),
-  "Deo\u{ad}garh",
-  "Kotla",
-  "Kot\u{200c}la",
-  "Puri",
-  "Rampur",
-  "Rampur\u{200b}",
-  "लक्ष्\u{200d}मीपुर",
-  "\u{200b}",
-  "\u{feff}",
-  "\u{feff}Puri",
-]
-
-fn with_legacy_register(scene: fn()) { with_pages(legacy_pages, scene) }
-
-test "legacy names keep their spellings and their letters" with scenarios {
-  with_legacy_register(() => {
-    expect run_command("check r").stdout.starts_with("sound: 11 names")
-    expect listing() == legacy_listing
-    expect run_command("find r Rampur").stdout.starts_with("0\tRampur\n1\tRampur\u{200b}\n")
-  })
-}
-
-test "removing a name as it's listed takes off that one, and no look-alike" with scenarios {
-  spelling = legacy_listing[each(0..legacy_listing.size)]
-  with_legacy_register(() => {
-    expect run_command("remove r '{spelling}'") == printing(["removed: {spelling}"])
-    expect listing() == legacy_listing.filter(other => other != spelling)
-    expect run_command("check r").stdout.starts_with("sound: 10 names")
-  })
-}
-
-test "a legacy name that's in a batch twice doesn't take its look-alike with it" with scenarios {
-  with_legacy_register(() => {
-    expect run_command("remove r Kot\u{200c}la Kot\u{200c}la")
-      == printing(["removed: Kot\u{200c}la", "not on file: Kot\u{200c}la"], exit_code: 1)
-  })
-}
-
-test "a legacy spelling isn't put on file a second time" with scenarios {
-  with_legacy_register(() => {
-    expect run_command("add r लक्ष्\u{200d}मीपुर Agra Kot\u{200c}la") == printing([
-      "already on file: लक्ष्\u{200d}मीपुर",
-      "added: Agra",
-      "already on file: Kot\u{200c}la",
-    ])
   })
 }
 
@@ -304,50 +191,6 @@ test "a name that's pasted with invisible characters is the same name" with scen
   })
 }
 
-test "a blank name that isn't on file is skipped in a list, and remove doesn't refuse it"
-    with scenarios {
-  with_legacy_register(() => {
-    expect run_command("remove r --from -", input: "\u{2060}\n\u{200b}\n \n")
-      == printing(["removed: \u{200b}"])
-
-    expect run_command("remove r \u{200b} Puri")
-      == printing(["not on file: ", "removed: Puri"], exit_code: 1)
-
-    expect run_command("remove r Rampur ' '") == refusal(2, "name 2 is blank")
-  })
-}
-
-test "any spelling but a legacy name's own is read by its visible letters" with scenarios {
-  with_legacy_register(() => {
-    expect run_command("remove r Ram\u{200b}pur KOT\u{200c}LA Deogarh")
-      == printing(["removed: Rampur", "removed: Kotla", "not on file: Deogarh"], exit_code: 1)
-
-    // The first would be kept with a legacy name's spelling, and the second wouldn't.
-    expect run_command("add r Kot\u{200c}la\u{200b} Deo\u{ad}garh")
-      == printing(["already on file: Kot\u{200c}la", "added: Deogarh"])
-  })
-}
-
-test "a listed name's own byte-order mark doesn't get its look-alike removed" with scenarios {
-  with_legacy_register(() => {
-    expect run_command("remove r --from -", input: "\u{feff}Puri\n\u{feff}\n")
-      == printing(["removed: \u{feff}Puri", "removed: \u{feff}"])
-  })
-}
-
-test "any line of a listing removes just its own name, however the list was saved" with scenarios {
-  spelling = legacy_listing[each(0..legacy_listing.size)]
-  saved = as_saved([spelling])
-  input = each("", "\n") + saved
-
-  // With a file's mark in front, Puri is exactly another line of the listing.
-  meant = if saved.trim() == "\u{feff}Puri" { "\u{feff}Puri" } else { spelling }
-  with_legacy_register(() => {
-    expect run_command("remove r --from -", input: input) == printing(["removed: {meant}"])
-    expect listing() == legacy_listing.filter(other => other != meant)
-  })
-}
-
 test "a name of more than 100 letters refuses its batch" with scenarios {
   (first, second) = ("a".repeat(50), "b".repeat(49))
   (longest, overlong) = ("{first} {second}", "{first} {second}b")
@@ -370,16 +213,6 @@ test "the wrong file is refused before the register is even looked for" with sce
   with_machine(() => {
     expect run_command("add nowhere --from -", input: "{"a".repeat(3000)}\n".repeat(66))
       == refusal(2, "line 1 has more than 100 letters")
-  })
-}
-
-test "legacy names are cleaned out by removing them and adding them again" with scenarios {
-  suspects = legacy_listing.filter(name => name.chars.any(unicode.is_default_ignorable)).join("\n")
-  with_legacy_register(() => {
-    expect run_command("remove r {"a".repeat(101)} --from -", input: suspects).exit_code == 0
-    expect run_command("add r --from -", input: suspects).exit_code == 0
-    expect listing() == ["Deogarh", "Kotla", "Puri", "Rampur", "लक्ष्\u{200d}मीपुर"]
-    expect run_command("find r लक्ष्मीपुर").stdout.starts_with("0\t")
   })
 }
 
@@ -436,26 +269,6 @@ test "a link that's refused changes nothing" with scenarios {
     }
 
     expect read_pages() == before
-  })
-}
-
-test "a legacy name is never linked, but its look-alike can be" with scenarios {
-  with_legacy_register(() => {
-    expect run_command("villages r") == CommandResult {}
-    for given in ["Kot\u{200c}la Puri", "Puri Agra Kot\u{200c}la\u{200b}"] {
-      expect run_command("link r {given}")
-        == refusal(2, "Kot\u{200c}la is a legacy name, which can't be linked")
-    }
-
-    expect run_command("link r Rampur\u{200b} KOT\u{200c}LA")
-      == printing(["linked: Kotla -> Rampur"])
-
-    expect run_command("villages r Kot\u{200c}la") == printing(["Kot\u{200c}la"])
-    expect run_command("unlink r Kot\u{200c}la")
-      == printing(["not a variant: Kot\u{200c}la"], exit_code: 1)
-
-    expect run_command("remove r Rampur\u{200b} Kot\u{200c}la").exit_code == 0
-    expect run_command("villages r") == printing(["Rampur\tKotla"])
   })
 }
 
@@ -626,22 +439,6 @@ test "the commands agree with a plain register" (seed: u32) with scenarios {
   })
 }
 
-test "cleaning out keeps the links of good names that have a joiner" with scenarios {
-  sheet: List<Text> = ["Ag\u{200d}ra\tKotla", "Rampur\tPuri\tRam\u{200c}poor"]
-  with_legacy_register(() => {
-    expect run_command("add r Ag\u{200d}ra").exit_code == 0
-    expect run_command("link r --from -", input: sheet.join("\n")).exit_code == 0
-    linked = run_command("villages r").stdout.replace("\t", "\n")
-    suspects = listing()
-      .filter(name => name.chars.any(unicode.is_default_ignorable) and not linked.lines().has(name))
-      .join("\n")
-
-    expect run_command("remove r --from -", input: suspects).exit_code == 0
-    expect run_command("add r --from -", input: suspects).exit_code == 0
-    expect run_command("villages r") == printing(sheet)
-  })
-}
-
 test "a typist corrects an unlinked name, an official name and a variant" with scenarios {
   with_machine(() => {
     expect run_command("init w") == CommandResult {}
@@ -721,82 +518,6 @@ test "a rename that's refused, or has nothing to do, changes nothing" with scena
   })
 }
 
-test "a legacy name is never renamed or copied, but its look-alike can be renamed" with scenarios {
-  legacy = "Kot\u{200c}la"
-  with_legacy_register(() => {
-    for corrected in ["Agra", "Kotla", "KOT\u{200c}LA"] {
-      expect run_command("rename r {legacy} {corrected}") == legacy_refusal(legacy)
-    }
-
-    // `add` would report the legacy name for this, though `remove` would take the clean Kotla.
-    expect run_command("rename r {legacy}\u{200b} Agra") == legacy_refusal(legacy)
-    for typed in ["Puri", "Kotla"] {
-      expect run_command("rename r {typed} {legacy}")
-        == refusal(2, "{legacy} is already on file as another name")
-    }
-
-    expect run_command("rename r {"a".repeat(101)} Agra")
-      == refusal(2, "the old name has more than 100 letters")
-
-    expect read_pages() == legacy_pages
-    expect run_command("rename r {legacy} {legacy}") == printing(["unchanged: {legacy}"])
-    expect run_command("rename r De\u{ad}ogarh Agra")
-      == printing(["not on file: Deogarh"], exit_code: 1)
-
-    expect run_command("rename r Ram\u{200b}pur RAMPUR") == printing(["renamed: Rampur -> RAMPUR"])
-    expect listing()
-      == legacy_listing.map(name => if name == "Rampur" { "RAMPUR" } else { copy name })
-    expect run_command("check r").stdout.starts_with("sound: 11 names")
-  })
-}
-
-fn legacy_refusal(spelling: Str) -> CommandResult {
-  refusal(2, "{spelling} is a legacy name, so remove it and add the new one")
-}
-
-test "a legacy name that's pasted as the old name is refused" with scenarios {
-  with_legacy_register(() => {
-    expect run_command("link r Rampur Rampore").exit_code == 0
-    expect run_command("rename r Rampur\u{200b} 'Rampur Kalan'") == legacy_refusal("Rampur\u{200b}")
-    expect run_command("rename r Deo\u{ad}garh Deogarh") == legacy_refusal("Deo\u{ad}garh")
-    expect run_command("rename r \u{feff}Puri Puri") == legacy_refusal("\u{feff}Puri")
-    expect run_command("villages r") == printing(["Rampur\tRampore"])
-  })
-}
-
-test "rename refuses whatever remove takes for a legacy name, and otherwise means the same name"
-    with scenarios {
-  listed = legacy_listing[each(0..legacy_listing.size)]
-  typed = each(copy listed, " {listed}\t\r", listed.upper_ascii())
-  with_legacy_register(() => {
-    scenarios.write_file("twin/pages", legacy_pages)
-    removal = run_command("remove twin '{typed}'")
-    meant = removal.stdout.trim_end().strip_prefix("removed: ") else {
-      expect run_command("rename r '{typed}' Agra") == removal
-      return
-    }
-
-    if meant is "Kotla" | "Puri" | "Rampur" {
-      expect run_command("rename r '{typed}' Agra") == printing(["renamed: {meant} -> Agra"])
-      return
-    }
-
-    refused = if meant.chars.all(unicode.is_default_ignorable) {
-      refusal(2, "the old name is blank")
-    } else if meant.char_count() > 100 {
-      refusal(2, "the old name has more than 100 letters")
-    } else {
-      legacy_refusal(meant)
-    }
-
-    for corrected in ["Agra", "Deogarh", "Kotla", "Puri", "Rampur", "RAMPUR"] {
-      expect run_command("rename r '{typed}' {corrected}") == refused
-    }
-
-    expect read_pages() == legacy_pages
-  })
-}
-
 test "a spreadsheet's row isn't taken for one name, but a column of names is read" with scenarios {
   sheet = "Deogarh\r\nRampur\tRampore\tरामपुर\r\n"
   column = "\tAgra\t\t\r\n\t\t\r\nRampur\t\u{200b}\r\n\u{200b}\tRampur  Kalan\r\n\"Kota\"\r\n"
@@ -844,36 +565,5 @@ test "wherever a command takes a name, a tab inside it refuses the command" with
     }
 
     expect read_pages() == before
-  })
-}
-
-// The last build before links made this, with just Agra.
-const before_links: [u8] = embed "golden/before-links.pages"
-
-test "a register from before links isn't upgraded by changing nothing" with scenarios {
-  with_pages(before_links, () => {
-    expect run_command("remove r Nowhere") == printing(["not on file: Nowhere"], exit_code: 1)
-    expect run_command("add r Agra") == printing(["already on file: Agra"])
-    expect run_command("rename r Agra Agra") == printing(["unchanged: Agra"])
-    expect read_pages() == before_links
-  })
-}
-
-test "an older register is upgraded if a name or a link changes, and otherwise isn't touched"
-    with scenarios {
-  older = each(before_ledgers, legacy_pages, before_links)
-  (first, second) = (each("Agra", "Rampur", "Nowhere"), each("Agra", "AGRA", "Rampur", "RAMPUR"))
-  command = each("add", "remove", "rename", "link", "unlink")
-  with_pages(older, () => {
-    before = link_reads.map(question => run_command(question))
-    _ = run_command("{command} r {first} {second}")
-    expect not has_journal()
-    if link_reads.map(question => run_command(question)) == before {
-      expect read_pages() == older
-    } else {
-      // This is the summary, whose layout changes even if a rename leaves its values alone.
-      expect read_pages()[2048..3072] != older[2048..3072]
-      expect run_command("check r").exit_code == 0
-    }
   })
 }

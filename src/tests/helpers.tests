@@ -57,3 +57,9 @@ pub fn is_damage(outcome: CommandResult) -> Bool {
     and outcome.stdout == ""
     and outcome.stderr.starts_with("spellings: the register is damaged: ")
 }
+
+// A list with each kind of line ending, with a byte-order mark and without.
+pub fn as_saved(names: [Text]) -> Text {
+  ending = each("\n", "\r\n")
+  each("", "\u{feff}") + names.map(name => name + ending).join("")
+}
