@@ -1,10 +1,8 @@
 import random
 import system { FakeDisk }
-import ./samples { crowded }
+import ./samples { SmallCapacity, crowded }
 
 with Fs, Disk, FileInfo, FileControl = FakeDisk.new()
-
-type SmallCapacity = Int where 3 <= it <= 6
 
 // The claims about links assume this, as `index_is_faithful`.
 test "the index agrees with a plain list" (seed: u32, capacity: SmallCapacity) {

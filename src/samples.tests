@@ -1,7 +1,10 @@
-// Names and links for the tests of several modules.
+// Names, links and page sizes for the tests of several modules.
 import random
 import ./links { Link }
 import ./names { Name }
+
+// Pages this small split after a few names.
+pub type SmallCapacity = Int where 3 <= it <= 6
 
 pub fn parse_all(typed: Str) -> List<Name> { typed.words().map(word => names.parse(word)) }
 

@@ -1,7 +1,7 @@
 import random
 import system { FakeDisk }
 import ./audit
-import ./samples { crowded, crowded_word, parse_all }
+import ./samples { SmallCapacity, crowded, crowded_word, parse_all }
 import ./tree as changes
 
 with Fs, Disk, FileInfo, FileControl = FakeDisk.new()
@@ -68,8 +68,6 @@ test "a search that can skip nothing counts its work at every level" {
   expect answer.comparisons == strangers(register, register.summary.root, [])
   expect answer.pages_read == census.pages
 }
-
-type SmallCapacity = Int where 3 <= it <= 6
 
 test "the matches are those from comparing every name" (seed: u32, capacity: SmallCapacity) {
   var rng = random.new(seed), register = pager.create("r", capacity), on_file = List<Text>()

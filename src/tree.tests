@@ -1,7 +1,7 @@
 import random
 import system { FakeDisk }
 import ./audit
-import ./samples { crowded, parse_all }
+import ./samples { SmallCapacity, crowded, parse_all }
 
 with Fs, Disk, FileInfo, FileControl = FakeDisk.new()
 
@@ -56,8 +56,6 @@ test "a tall tree shrinks to one page, whether its names go together or one at a
 
   expect audit.check(register) == audit.Census { names: 0, pages: 1, levels: 1 }
 }
-
-type SmallCapacity = Int where 3 <= it <= 6
 
 test "the tree agrees with a plain list" (seed: u32, capacity: SmallCapacity) {
   var rng = random.new(seed), register = pager.create("r", capacity), model = List<Text>()

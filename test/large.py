@@ -19,7 +19,7 @@ def run(*arguments, names=()):
     return done.stdout.splitlines()
 
 
-def village():
+def made_up_name():
     syllables = (
         rng.choice("k kh g ch j t d dh n p b bh m r l v sh s h".split())
         + rng.choice("a a aa i ee u e o".split())
@@ -28,10 +28,10 @@ def village():
     return "".join(syllables) + rng.choice(["", "pur", "gaon", "garh", "nagar", "wadi", "palli"])
 
 
-def villages(count):
+def made_up_names(count):
     found = {}
     while len(found) < count:
-        found[village()] = None
+        found[made_up_name()] = None
     return list(found)
 
 
@@ -50,7 +50,7 @@ def expect_exactly(folder, names):
 
 
 def test_large_register():
-    names = villages(60_000)
+    names = made_up_names(60_000)
     run("init", "large")
     run("add", "large", "--from", "-", names=names)
 
@@ -86,7 +86,7 @@ def run_within(seconds, *arguments, names=()):
 
 
 def test_half_the_names_linked():
-    *names, new = villages(100_001)
+    *names, new = made_up_names(100_001)
     run("init", "unlinked")
     run("add", "unlinked", "--from", "-", names=names)
     for village_count in [50_000, 1]:
@@ -123,49 +123,58 @@ def kill_once_journaled(command, folder, names):
     typist.wait()
 
 
-def test_kills_during_commits():
-    names = villages(12_000)
-    run("init", "killed", "--page-entries", "4")
-    on_file = []
-    for start in range(0, len(names), 1000):
-        batch = names[start : start + 1000]
-        kill_once_journaled("add", "killed", batch)
+def expect_kept_when_killed(command, folder, names, *, on_file, officials, then):
+    """The journal had been saved, so all of the change is there. Running the command with the names
+    in `then` changes nothing more, but finishes the journal. Returns what that printed."""
+    kill_once_journaled(command, folder, names)
+    expect_exactly(folder, on_file)
+    assert run("villages", folder) == village_lines(officials)
+    printed = run(command, folder, *then)
+    assert not os.path.exists(f"{folder}/journal")
+    return printed
 
-        # The journal had been saved, so the whole batch is there.
-        on_file += batch
-        expect_exactly("killed", on_file)
-        run("add", "killed", batch[0])
-        assert not os.path.exists("killed/journal")
+
+def test_kills_during_adds():
+    names = made_up_names(12_000)
+    run("init", "killed-adds", "--page-entries", "4")
+    for end in range(1000, len(names) + 1, 1000):
+        batch = names[end - 1000 : end]
+        expect_kept_when_killed(
+            "add", "killed-adds", batch, on_file=names[:end], officials={}, then=[batch[0]]
+        )
 
 
 def test_kills_during_links():
-    official, *names = villages(3001)
+    official, *names = made_up_names(3001)
     run("init", "killed-links", "--page-entries", "4")
     run("add", "killed-links", official)
     for end in range(500, len(names) + 1, 500):
-        kill_once_journaled("link", "killed-links", [official, *names[end - 500 : end]])
-        expect_exactly("killed-links", [official, *names[:end]])
-        assert run("villages", "killed-links") == ["\t".join([official, *sorted(names[:end])])]
-        run("link", "killed-links", official, official)
-        assert not os.path.exists("killed-links/journal")
+        expect_kept_when_killed(
+            "link", "killed-links", [official, *names[end - 500 : end]],
+            on_file=[official, *names[:end]],
+            officials=dict.fromkeys(names[:end], official),
+            then=[official, official],
+        )
 
 
 def test_kills_during_renames():
-    names = villages(2006)
+    names = made_up_names(2006)
     spellings, variants = names[:6], sorted(names[6:])
     run("init", "killed-renames", "--page-entries", "4")
     run("add", "killed-renames", spellings[0])
     run("link", "killed-renames", spellings[0], *variants)
     for old, new in zip(spellings, spellings[1:]):
-        kill_once_journaled("rename", "killed-renames", [old, new])
-        expect_exactly("killed-renames", [new, *variants])
-        assert run("villages", "killed-renames") == ["\t".join([new, *variants])]
-        assert run("rename", "killed-renames", new, new) == [f"unchanged: {new}"]
-        assert not os.path.exists("killed-renames/journal")
+        printed = expect_kept_when_killed(
+            "rename", "killed-renames", [old, new],
+            on_file=[new, *variants],
+            officials=dict.fromkeys(variants, new),
+            then=[new, new],
+        )
+        assert printed == [f"unchanged: {new}"]
 
 
 def test_typists_at_once():
-    names = villages(120)
+    names = made_up_names(120)
     run("init", "shared", "--page-entries", "3")
 
     def add_and_find(name):
@@ -179,7 +188,7 @@ def test_typists_at_once():
 
 test_large_register()
 test_half_the_names_linked()
-test_kills_during_commits()
+test_kills_during_adds()
 test_kills_during_links()
 test_kills_during_renames()
 test_typists_at_once()
