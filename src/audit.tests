@@ -1,4 +1,5 @@
 import system { FakeDisk }
+import ./adding
 import ./links { Link }
 import ./names
 import ./page { Branch, Entry, Page }
@@ -66,7 +67,7 @@ test "a name in a page of branches is noticed, even before a commit" {
 
 fn linked_by_hand(made: [Link]) -> Pager {
   var register = pager.create("r", 8)
-  _ = tree.add(edit register, parse_all("Rampur Rampoor Agra") + [overlong()])
+  _ = adding.add(edit register, parse_all("Rampur Rampoor Agra") + [overlong()])
   register.change_links([], made)
   register
 }

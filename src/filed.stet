@@ -11,7 +11,10 @@ pub spec fn Filed.agrees_with(self, on_file: [Name], typed: [Name]) -> Bool {
     and every form in @legacy { on_file.has(form) }
 }
 
-pub fn look_up(register: Pager, typed: [Name]) -> Filed {
+// The order of a look-up's two searches. It only decides which of two damaged blocks is reported.
+pub type Order = letters_first | legacy_first
+
+pub fn look_up(register: Pager, typed: [Name], order: Order = :letters_first) -> Filed {
   claim if succeeds and register.is_sound() and file_is_faithful() {
     result.agrees_with(register.on_file(), typed)
   }
@@ -25,12 +28,16 @@ pub fn look_up(register: Pager, typed: [Name]) -> Filed {
     }
   }
 
-  Filed {
-    spellings: tree.spellings_among(register, typed),
-    legacy: tree.on_file_among(
-      register,
-      typed.filter_map(name => names.legacy_form(name.spelling)),
-    ),
+  forms = typed.filter_map(name => names.legacy_form(name.spelling))
+  match order {
+    :letters_first => {
+      spellings = tree.spellings_among(register, typed)
+      Filed { spellings, legacy: tree.on_file_among(register, forms) }
+    }
+    :legacy_first => {
+      legacy = tree.on_file_among(register, forms)
+      Filed { spellings: tree.spellings_among(register, typed), legacy }
+    }
   }
 }
 

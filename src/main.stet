@@ -3,6 +3,7 @@
 import cli
 import io
 import system
+import ./adding
 import ./audit
 import ./blocks
 import ./filed
@@ -151,7 +152,7 @@ fn run(command: Command) -> Outcome {
 
 fn add(folder: Path, batch: [ValidName]) -> Outcome {
   var register = vetted(pager.open_to_change(folder)), lines = List<Text>()
-  for at, earlier in tree.add(edit register, batch) {
+  for at, earlier in adding.add(edit register, batch) {
     lines.push(match earlier {
       some(spelling) => "already on file: {spelling}"
       none => "added: {batch[at].spelling}"

@@ -1,4 +1,5 @@
 import system { FakeDisk }
+import ./adding
 import ./audit
 import ./samples { link, parse_all }
 
@@ -6,7 +7,7 @@ with Fs, Disk, FileInfo, FileControl = FakeDisk.new()
 
 fn two_villages() -> Pager {
   var register = pager.create("r", 3)
-  _ = tree.add(edit register, parse_all("Rampur Rampoor Raampur Agra Agrah"))
+  _ = adding.add(edit register, parse_all("Rampur Rampoor Raampur Agra Agrah"))
   made = [link("Rampoor", "Rampur"), link("Raampur", "Rampur"), link("Agrah", "Agra")]
   register.change_links([], made)
   register

@@ -1,8 +1,9 @@
 import random
 import system { FakeDisk }
+import ./adding
 import ./audit
 import ./samples { SmallCapacity, crowded, crowded_word, parse_all }
-import ./tree as changes
+import ./tree
 
 with Fs, Disk, FileInfo, FileControl = FakeDisk.new()
 
@@ -37,7 +38,7 @@ test "an empty register has no matches" {
 
 test "a far branch is skipped, unless its names are needed" {
   var register = pager.create("r", 5)
-  _ = changes.add(edit register, parse_all("Raampur Devgarh Rampura Deogarh Rampur Deogadh"))
+  _ = adding.add(edit register, parse_all("Raampur Devgarh Rampura Deogarh Rampur Deogadh"))
   near = closest(register, "rampoor".char_list(), 2)
   expect shown(near) == [(2, "Rampur"), (3, "Raampur")] and near.pages_read == 2
   expect near.comparisons == 4  // The two representatives, and the two other names under Rampur.
@@ -60,7 +61,7 @@ fn strangers(register: Pager, address: Address, representative: [Char]) -> Int {
 
 test "a search that can skip nothing counts its work at every level" {
   var rng = random.new(1), register = pager.create("r", 3)
-  _ = changes.add(edit register, crowded(edit rng, 200))
+  _ = adding.add(edit register, crowded(edit rng, 200))
   census = audit.check(register)
   expect census.levels >= 5
 
@@ -73,8 +74,8 @@ test "the matches are those from comparing every name" (seed: u32, capacity: Sma
   var rng = random.new(seed), register = pager.create("r", capacity), on_file = List<Text>()
   for _ in 0..8 {
     (coming, going) = (crowded(edit rng, rng.below(25)), crowded(edit rng, rng.below(20)))
-    _ = changes.add(edit register, coming)
-    _ = changes.remove(edit register, going)
+    _ = adding.add(edit register, coming)
+    _ = tree.remove(edit register, going)
     for name in coming { on_file.push_unique(name.spelling) }
     on_file.retain(spelling => going.all(name => name.spelling != spelling))
 

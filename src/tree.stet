@@ -8,86 +8,6 @@ import ./page { Address, Branch, Entry, Page }
 import ./pager { Pager, file_is_faithful }
 import ./split
 
-// Returns, for each name in turn, the spelling that was already on file, or none if it was added.
-pub fn add(edit register: Pager, batch: [Name]) -> List<Text?> {
-  spec was_sound = (old register).is_sound()
-  spec had = (old register).on_file()
-  claim if succeeds and was_sound and file_is_faithful() {
-    register.is_sound()
-      and result.size == batch.size
-      and are_added(had, batch, result, register.on_file())
-  }
-
-  // No split touches a link.
-  claim identical(register.links, old register.links)
-    and register.summary.link_root == old register.summary.link_root
-
-  // No legacy name gets a second copy of its spelling.
-  claim if succeeds and was_sound and file_is_faithful() {
-    every at, found in result {
-      if names.legacy_form(batch[at].spelling) is some(form) and had.has(form) { found is not none }
-    }
-  }
-
-  // A legacy name with a joiner can have the very spelling of a new name, but not its letters.
-  legacy = on_file_among(register, batch.filter_map(name => names.legacy_form(name.spelling)))
-  var on_file = Spellings(), earlier = List<Text?>()
-  wanted = letters_of(batch)
-  look_up(register, register.summary.root, wanted, edit on_file)
-  for at, name in batch {
-    invariant earlier.size == at
-    invariant if was_sound and file_is_faithful() { register.is_sound() }
-    invariant if was_sound and file_is_faithful() {
-      are_looked_up(register.on_file(), wanted, Spellings(), on_file)
-    }
-
-    invariant if was_sound and file_is_faithful() {
-      are_added(had, batch, earlier, register.on_file())
-    }
-
-    invariant if was_sound and file_is_faithful() {
-      every done, found in earlier {
-        if names.legacy_form(batch[done].spelling) is some(form) and had.has(form) {
-          found is not none
-        }
-      }
-    }
-
-    if names.legacy_form(name.spelling) is some(form) and legacy.has(form) {
-      earlier.push(form.spelling)
-      continue
-    }
-
-    earlier.push(copy on_file.get(name.letters))
-    if on_file.has(name.letters) { continue }
-    spec before = register.on_file()
-    insert(edit register, name)
-    proof staying_distinct(before, name, register.on_file())
-    on_file[name.letters] = name.spelling
-  }
-
-  earlier
-}
-
-// The register `has` what it `had` and the names that are reported as added, and no others. Each
-// spelling that's reported in place of one is on file, and has that one's letters or is its own.
-pub spec fn are_added(had: [Name], batch: [Name], earlier: [Text?], has: [Name]) -> Bool {
-  earlier.size <= batch.size
-    and is_permutation(has, had + reported_as_added(batch, earlier))
-    and every at, found in earlier {
-      if found is some(spelling) {
-        has.has(Name { ..batch[at], spelling })
-          or (spelling == batch[at].spelling and any name in had { name.spelling == spelling })
-      }
-    }
-}
-
-spec fn reported_as_added(batch: [Name], earlier: [Text?]) -> [Name] {
-  if earlier.is_empty() or earlier.size > batch.size { return [] }
-  at = earlier.size - 1
-  reported_as_added(batch, earlier[..at]) + if earlier[at] is none { [batch[at]] } else { [] }
-}
-
 // Adds names that the caller has already looked up and found to be new.
 pub fn add_new(edit register: Pager, batch: [Name]) {
   spec had = (old register).on_file()

@@ -1,5 +1,6 @@
 import random
 import system { FakeDisk }
+import ./adding { add }
 import ./audit
 import ./samples { SmallCapacity, crowded, parse_all }
 

@@ -180,15 +180,6 @@ spec fn are_looked_up(seen: [Name], wanted: Wanted, earlier: Spellings, found: S
     }
 }
 
-proof fn staying_distinct(had: [Name], name: Name, has: [Name]) {
-  claim if is_permutation(has, had + [name]) { has.size == had.size + 1 }
-  claim if is_permutation(has, had + [name])
-      and had.all_distinct(each => each.letters)
-      and every other in had { other.letters != name.letters } {
-    has.all_distinct(each => each.letters)
-  }
-}
-
 // Only wanted names have left those that a branch `had`, and each has joined the `removed`.
 spec fn are_moved(
   wanted: Wanted,
