@@ -1,5 +1,5 @@
 // Puts names on file, apart from those that mean a name that's there already.
-import ./filed
+import ./meaning
 import ./names { Name }
 import ./pager { Pager, file_is_faithful }
 import ./tree
@@ -25,7 +25,7 @@ pub fn add(edit register: Pager, batch: [Name]) -> List<Text?> {
     }
   }
 
-  var on_file = filed.look_up(register, batch, :legacy_first)
+  var on_file = meaning.by_add_rule(register, batch, :legacy_first)
   var added = List<Name>(), earlier = List<Text?>()
   for at, name in batch {
     invariant earlier.size == at and added == reported_as_added(batch, earlier)

@@ -1,8 +1,8 @@
 // Links names to official ones. A whole command is planned in memory before anything is changed.
 part proofs/linking
 
-import ./filed { Filed }
 import ./links { Link, Links }
+import ./meaning { Filed }
 import ./model { AllLinks }
 import ./names { Name, Problem, ValidName }
 import ./pager { Pager, file_is_faithful, index_is_faithful }
@@ -43,7 +43,7 @@ pub fn link(edit register: Pager, rows: [Row]) -> List<Step> {
   known = register.links_at(:variant, typed) + register.links_at(:official, joining)
   before = Map.of(known, each => (each.variant, each.official))
   var plan = Plan {
-    filed: filed.look_up(register, typed),
+    filed: meaning.by_add_rule(register, typed),
     links: Links.of(before),
     start: proof_only(
       Start { on_file: was.on_file(), links: was.links, typed, joining, known: before }
@@ -115,9 +115,7 @@ fn Plan.follow(edit self, row: Row) {
 
 fn Plan.on_file(self, typed: Name) -> Name? {
   name = try @filed.get(typed)
-
-  // Only a legacy name is reported for one with other letters.
-  if name.letters != typed.letters { fail Reason.legacy(name) }
+  if name.is_legacy() { fail Reason.legacy(name) }
   name
 }
 
@@ -160,7 +158,7 @@ pub fn unlink(edit register: Pager, batch: [Name]) -> List<Fate> {
   claim if (old register).is_soundly_linked() { register.is_soundly_linked() }
   claim register.on_file() == (old register).on_file()
 
-  on_file = filed.look_up(register, batch)
+  on_file = meaning.by_add_rule(register, batch)
   dropped = register.links_at(:variant, batch.filter_map(typed => on_file.get(typed)))
   register.change_links(dropped, [])
   var unreported = Set.of(dropped.map(each => each.variant))

@@ -6,8 +6,8 @@ import system
 import ./adding
 import ./audit
 import ./blocks
-import ./filed
 import ./linking
+import ./meaning
 import ./names { Name, Problem, ValidName }
 import ./outline
 import ./pager { Pager }
@@ -131,10 +131,10 @@ fn run(command: Command) -> Outcome {
     }
     :add(folder, batch) => add(folder.path(), read_batch(batch, names.parse, names.parse))
     :remove(folder, batch) =>
-      remove(folder.path(), read_batch(batch, removal.parse_argument, removal.parse_line))
+      remove(folder.path(), read_batch(batch, meaning.parse_argument, meaning.parse_line))
     :rename(folder, given) => rename(
       folder.path(),
-      read_argument(given.name, "the old name", parse_old_name),
+      read_argument(given.name, "the old name", meaning.parse_valid_argument),
       read_argument(given.corrected, "the new name", names.parse),
     )
     :link(folder, rows) => link(folder.path(), read_rows(rows))
@@ -163,9 +163,9 @@ fn add(folder: Path, batch: [ValidName]) -> Outcome {
   Outcome { lines }
 }
 
-fn remove(folder: Path, requests: [removal.Request]) -> Outcome {
+fn remove(folder: Path, requests: [meaning.Request]) -> Outcome {
   var register = vetted(pager.open_to_change(folder)), outcome = Outcome { lines: [] }
-  batch = removal.names_meant(register, requests)
+  batch = meaning.each_by_remove_rule(register, requests)
   for at, fate in removal.remove(edit register, batch) {
     if fate is not :removed(_) { outcome.exit_code = exit_name_skipped }
     outcome.lines.push(match fate {
@@ -179,19 +179,14 @@ fn remove(folder: Path, requests: [removal.Request]) -> Outcome {
   outcome
 }
 
-// OLD means what it would to `remove`, but it can't be blank or overlong.
-fn parse_old_name(typed: [u8]) -> removal.Request {
-  removal.Request { ..removal.parse_argument(typed), usual: names.parse(typed) }
-}
-
-fn rename(folder: Path, request: removal.Request, corrected: ValidName) -> Outcome {
+fn rename(folder: Path, request: meaning.Request, corrected: ValidName) -> Outcome {
   // A request for a legacy name that's on file never reaches its look-alike.
   claim before renaming.rename(opened, name, _) {
     if opened.is_sound() and pager.file_is_faithful() { request.may_mean(name, opened.on_file()) }
   }
 
   var register = vetted(pager.open_to_change(folder))
-  [meant] = removal.names_meant(register, [request]) else panic("an argument always means a name")
+  meant = meaning.by_remove_rule(register, request)
   fate = renaming.rename(edit register, meant, corrected) catch renaming.Refusal(refusal) {
     message = match refusal {
       :legacy(name) => "{name.spelling} is a legacy name, so remove it and add the new one"
@@ -280,7 +275,7 @@ fn list_villages(folder: Path) -> Outcome {
 
 fn show_village(folder: Path, typed: ValidName) -> Outcome {
   register = vetted(pager.open_to_read(folder))
-  match filed.look_up(register, [typed]).get(typed) {
+  match meaning.by_add_rule(register, [typed]).get(typed) {
     some(name) => Outcome { lines: [village_line(villages.of(register, name))] }
     none => not_on_file(typed)
   }

@@ -29,9 +29,15 @@ pub fn Name.is_legacy(self) -> Bool {
 // Reads a name to add or to find.
 pub fn parse(typed: [u8]) -> ValidName {
   name = of_any_length(decode(typed))
+  check_length(name)
+  name
+}
+
+pub fn check_length(name: Name) {
+  claim succeeds == (1 <= name.letters.size <= max_letters)
+
   if name.is_blank() { fail Problem.blank }
   if name.letters.size > max_letters { fail Problem.too_long }
-  name
 }
 
 pub fn decode(typed: [u8]) -> Str { typed.utf8() else fail Problem.not_utf8 }
@@ -53,8 +59,12 @@ pub proof fn invisible_characters_are_ignored(a: Str, b: Str) {
 // Earlier builds took invisible characters for letters. If the spelling has any, this is the name
 // that they would have put on file.
 pub fn legacy_form(spelling: Str) -> Name? {
+  claim if result is some(form) { form.is_legacy() }
+
+  // Most spellings have none, so their letters needn't be worked out.
   if not spelling.chars.any(unicode.is_default_ignorable) { return none }
-  Name { spelling, letters: unicode.name_key(spelling).char_list() }
+  name = Name { spelling, letters: unicode.name_key(spelling).char_list() }
+  if name.is_legacy() { name } else { none }
 }
 
 fn letters_of(visible: Str) -> List<Char> {

@@ -79,6 +79,15 @@ test "invisible characters, wherever they're put, don't change how a name is rea
   }
 }
 
+test "no name is read as a legacy one, but any invisible character gives it a legacy form" {
+  for code in 0..=0x10ffff {
+    c = Char.of(u32(code)) else continue
+    name = parse("a{c}") catch _ { continue }
+    expect not name.is_legacy()
+    expect (legacy_form("a{c}") is not none) == unicode.is_default_ignorable(c)
+  }
+}
+
 test "the limit counts letters as edits do, however they were typed" {
   letter = each("a", "र", "𑀓", "a\u{304}", "a\u{200d}\u{304}", "\u{200b}a\u{200c}")
   pair = each("bb", " \u{a0} b", " \u{200d} b", "ß", "\u{95e}")

@@ -1,76 +1,9 @@
-// Works out which names a typist means to remove, and which of those may go. A legacy name that's
-// given just as it's listed comes before the look-alike that has its visible letters.
+// Takes names off file, but leaves an official name that still has a variant.
 import ./links { Link }
 import ./model { AllLinks }
-import ./names { Name, Problem }
+import ./names { Name }
 import ./pager { Pager, file_is_faithful, index_is_faithful }
 import ./tree { Spellings, has_letters }
-
-// It means the first legacy form that's on file, or else the usual name.
-pub data Request { legacy_forms: List<Name>, usual: Name? }
-
-const byte_order_mark = "\u{feff}"
-
-pub fn parse_argument(typed: [u8]) -> Request {
-  text = names.decode(typed)
-  (usual, legacy_forms) = (names.of_any_length(text), legacy_forms_of([text]))
-  if usual.is_blank() and legacy_forms.is_empty() { fail Problem.blank }
-  Request { legacy_forms, usual }
-}
-
-// A blank line means nothing, unless it's on file.
-pub fn parse_line(typed: [u8]) -> Request {
-  line = names.decode(typed)
-  name = names.of_any_length(line)
-
-  // Marks at the start may be the name's own, the file's, or those of several lists that were
-  // joined.
-  var readings: List<Str> = [line, line.trim_prefix(byte_order_mark), without_marks(line)]
-  readings.dedup()
-  Request {
-    legacy_forms: legacy_forms_of(readings),
-    usual: if name.is_blank() { none } else { name },
-  }
-}
-
-fn legacy_forms_of(readings: [Str]) -> List<Name> {
-  readings.filter_map(text => names.legacy_form(names.tidy(text)))
-}
-
-fn without_marks(line: Str) -> Str {
-  var rest = line
-  while rest.strip_prefix(byte_order_mark) is some(after) { rest = after }
-  rest
-}
-
-// They're all settled before any is removed, so a repeated request can't reach a look-alike.
-pub fn names_meant(register: Pager, requests: [Request]) -> List<Name> {
-  // A request for a legacy name that's on file never reaches its look-alike.
-  claim if succeeds and register.is_sound() and file_is_faithful() {
-    every name in result {
-      any request in requests { request.may_mean(name, register.on_file()) }
-    }
-  }
-
-  legacy = tree.on_file_among(register, requests.flat_map(request => request.legacy_forms))
-  requests.filter_map(request => request.name_meant(legacy))
-}
-
-fn Request.name_meant(self, legacy: Set<Name>) -> Name? {
-  if @legacy_forms.find_where(form => legacy.has(form)) is some(at) {
-    @legacy_forms[at]
-  } else {
-    @usual
-  }
-}
-
-pub spec fn Request.may_mean(self, name: Name, on_file: [Name]) -> Bool {
-  if any form in @legacy_forms { on_file.has(form) } {
-    @legacy_forms.has(name) and on_file.has(name)
-  } else {
-    @usual == name
-  }
-}
 
 pub type Fate = removed(Text) | has_variants(Text) | not_on_file
 

@@ -1,8 +1,8 @@
 // Corrects the spelling of one name, both in the tree and in its links.
 part proofs/renaming
 
-import ./filed
 import ./links { Link }
+import ./meaning
 import ./model { AllLinks }
 import ./names { Name, ValidName }
 import ./pager { Pager, Summary, file_is_faithful, index_is_faithful }
@@ -65,7 +65,7 @@ pub fn rename(edit register: Pager, typed: Name, corrected: ValidName) -> Fate {
     }
   }
 
-  on_file = filed.look_up(register, [typed, corrected])
+  on_file = meaning.by_add_rule(register, [typed, corrected])
   former = on_file.get(typed) else return :not_on_file
   if former.spelling == corrected.spelling { return :unchanged }
   if former.is_legacy() { fail Refusal.legacy(former) }
