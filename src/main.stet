@@ -169,8 +169,8 @@ fn remove(folder: Path, requests: [meaning.Request]) -> Outcome {
   for at, fate in removal.remove(edit register, batch) {
     if fate is not :removed(_) { outcome.exit_code = exit_name_skipped }
     outcome.lines.push(match fate {
-      :removed(spelling) => "removed: {spelling}"
-      :has_variants(spelling) => "has variants: {spelling}"
+      :removed(name) => "removed: {name.spelling}"
+      :has_variants(name) => "has variants: {name.spelling}"
       :not_on_file => "not on file: {batch[at].spelling}"
     })
   }

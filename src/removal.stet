@@ -5,7 +5,8 @@ import ./names { Name }
 import ./pager { Pager, file_is_faithful, index_is_faithful }
 import ./tree { Spellings, has_letters }
 
-pub type Fate = removed(Text) | has_variants(Text) | not_on_file
+// Each of these names is as it was on file.
+pub type Fate = removed(Name) | has_variants(Name) | not_on_file
 
 // Takes names off file with their links, and returns what became of each in turn.
 pub fn remove(edit register: Pager, batch: [Name]) -> List<Fate> {
@@ -24,6 +25,11 @@ pub fn remove(edit register: Pager, batch: [Name]) -> List<Fate> {
       register.links.has(link)
         == (was.links.has(link) and not has_letters(batch, link.variant.letters))
     }
+  }
+
+  // What it reports as removed or not on file is true.
+  claim if succeeds and was.is_sound() and file_is_faithful() {
+    are_reported(was.on_file(), batch, result)
   }
 
   dropped = register.links_at(:variant, batch)
@@ -48,12 +54,45 @@ fn officials_left(found: [Link], dropped: Set<Link>) -> Spellings {
   Map.of(left, link => (link.official.letters, link.official.spelling))
 }
 
-// `removed` has the tree's answer for each name that isn't staying.
-fn fates(batch: [Name], staying: Spellings, removed: [Text?]) -> List<Fate> {
-  var answered = 0
-  batch.map(name => {
-    if staying.get(name.letters) is some(spelling) { return Fate.has_variants(spelling) }
-    answered += 1
-    if removed[answered - 1] is some(spelling) { Fate.removed(spelling) } else { Fate.not_on_file }
-  })
+// A name that the register `had` is only removed the first time that the batch has its letters.
+spec fn are_reported(had: [Name], batch: [Name], report: [Fate]) -> Bool {
+  report.size == batch.size and every at, name in batch {
+    match report[at] {
+      :removed(found) => had.has(found)
+        and found.letters == name.letters
+        and not has_letters(batch[..at], name.letters)
+      :not_on_file => not has_letters(had, name.letters) or has_letters(batch[..at], name.letters)
+      :has_variants(found) => found.letters == name.letters
+    }
+  }
+}
+
+fn fates(batch: [Name], staying: Spellings, removed: [Name]) -> List<Fate> {
+  claim are_reported(removed, batch, result)
+  claim every at, fate in result { (fate is :has_variants(_)) == staying.has(batch[at].letters) }
+
+  var unreported = Map.of(removed, name => (name.letters, name.spelling)), report = List<Fate>()
+  spec all = unreported
+  for at, name in batch {
+    invariant every letters: List<Char> {
+      staying.has(letters)
+        or unreported.get(letters)
+          == if has_letters(batch[..at], letters) { none } else { all.get(letters) }
+    }
+
+    invariant are_reported(removed, batch[..at], report)
+    invariant every done, fate in report {
+      (fate is :has_variants(_)) == staying.has(batch[done].letters)
+    }
+
+    if staying.get(name.letters) is some(spelling) {
+      report.push(:has_variants(Name { ..name, spelling }))
+    } else if unreported.swap_remove(name.letters) is some(spelling) {
+      report.push(:removed(Name { ..name, spelling }))
+    } else {
+      report.push(:not_on_file)
+    }
+  }
+
+  report
 }

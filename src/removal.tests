@@ -16,11 +16,11 @@ fn two_villages() -> Pager {
 test "an official name stays while it has a variant, and the rest of the batch goes ahead" {
   var register = two_villages()
   expect remove(edit register, parse_all("RAMPUR rampoor Puri rampur Agrah")) == [
-    :has_variants("Rampur"),
-    :removed("Rampoor"),
+    :has_variants(names.parse("Rampur")),
+    :removed(names.parse("Rampoor")),
     :not_on_file,
-    :has_variants("Rampur"),
-    :removed("Agrah"),
+    :has_variants(names.parse("Rampur")),
+    :removed(names.parse("Agrah")),
   ]
 
   expect register.all_links() == [link("Raampur", "Rampur")]
@@ -30,7 +30,7 @@ test "an official name stays while it has a variant, and the rest of the batch g
 test "an official name goes with all of its variants, in any order" {
   var register = two_villages(), batch = parse_all("Rampoor Raampur")
   batch.insert(each(0..3), names.parse("Rampur"))
-  expect remove(edit register, batch) == batch.map(name => Fate.removed(name.spelling))
+  expect remove(edit register, batch) == batch.map(name => Fate.removed(name))
   expect register.all_links() == [link("Agrah", "Agra")]
   expect audit.check(register).names == 2
 }
@@ -38,5 +38,5 @@ test "an official name goes with all of its variants, in any order" {
 test "a variant that's in a batch twice doesn't count as two" {
   var register = two_villages()
   expect remove(edit register, parse_all("Rampoor Rampoor Rampur"))
-    == [:removed("Rampoor"), :not_on_file, :has_variants("Rampur")]
+    == [:removed(names.parse("Rampoor")), :not_on_file, :has_variants(names.parse("Rampur"))]
 }

@@ -30,15 +30,17 @@ pub fn add_new(edit register: Pager, batch: [Name]) {
   }
 }
 
-// Returns, for each name in turn, the spelling that was removed, or none if it wasn't on file.
-pub fn remove(edit register: Pager, batch: [Name]) -> List<Text?> {
+// Removes the names that have the letters of these, and returns them as they were on file.
+pub fn remove(edit register: Pager, batch: [Name]) -> List<Name> {
   spec had = (old register).on_file()
   claim if succeeds and (old register).is_sound() and file_is_faithful() {
     register.is_sound()
       and (every name: Name {
         register.on_file().has(name) == (had.has(name) and not has_letters(batch, name.letters))
       })
-      and are_reported_as_removed(had, batch, result)
+      and every name: Name {
+        result.has(name) == (had.has(name) and has_letters(batch, name.letters))
+      }
   }
 
   // No link is touched, even if a representative goes.
@@ -60,41 +62,11 @@ pub fn remove(edit register: Pager, batch: [Name]) -> List<Text?> {
 
   register.summary.name_count -= removed.size
   lower_root(edit register)
-  spellings_removed(batch, removed)
+  removed
 }
 
 pub spec fn has_letters(among: [Name], letters: [Char]) -> Bool {
   any name in among { name.letters == letters }
-}
-
-// Each name that the register `had` is reported the first time that the batch has its letters.
-pub spec fn are_reported_as_removed(had: [Name], batch: [Name], report: [Text?]) -> Bool {
-  report.size == batch.size and every at, name in batch {
-    if report[at] is some(spelling) {
-      had.has(Name { ..name, spelling }) and not has_letters(batch[..at], name.letters)
-    } else {
-      not has_letters(had, name.letters) or has_letters(batch[..at], name.letters)
-    }
-  }
-}
-
-fn spellings_removed(batch: [Name], removed: [Name]) -> List<Text?> {
-  claim are_reported_as_removed(removed, batch, result)
-
-  var unreported = Map.of(removed, name => (name.letters, name.spelling)), report = List<Text?>()
-  spec all = unreported
-  for at, name in batch {
-    invariant every letters: List<Char> {
-      unreported.get(letters)
-        == if has_letters(batch[..at], letters) { none } else { all.get(letters) }
-    }
-
-    invariant are_reported_as_removed(removed, batch[..at], report)
-
-    report.push(unreported.swap_remove(name.letters))
-  }
-
-  report
 }
 
 // Those of the names that are on file with just that spelling.

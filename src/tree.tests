@@ -2,11 +2,14 @@ import random
 import system { FakeDisk }
 import ./adding { add }
 import ./audit
+import ./removal
 import ./samples { SmallCapacity, crowded, parse_all }
 
 with Fs, Disk, FileInfo, FileControl = FakeDisk.new()
 
 fn spellings(register: Pager) -> List<Text> { all_names(register).map(name => name.spelling) }
+
+fn sorted_spellings(found: [Name]) -> List<Text> { found.map(name => name.spelling).sorted() }
 
 // Each of the root's representatives, with its radius.
 fn top(register: Pager) -> List<(Text, Size)> {
@@ -34,7 +37,7 @@ test "a name is only added once, and keeps its first spelling" {
 test "removing a representative leaves the names beneath it" {
   var register = pager.create("r", 5)
   _ = add(edit register, parse_all("Raampur Devgarh Rampura Deogarh Rampur Deogadh Rampoor"))
-  expect remove(edit register, parse_all("RAMPUR Rampur Agra")) == ["Rampur", none, none]
+  expect remove(edit register, parse_all("RAMPUR Rampur Agra")) == parse_all("Rampur")
   expect top(register) == [("Deogarh", 1), ("Rampur", 2)]
   expect spellings(register) == ["Deogadh", "Deogarh", "Devgarh", "Raampur", "Rampoor", "Rampura"]
 
@@ -51,7 +54,7 @@ test "a tall tree shrinks to one page, whether its names go together or one at a
   var everything = all_names(register)
   rng.shuffle(edit everything)
   for batch in everything.chunks(each(1, 20, 100)) {
-    expect remove(edit register, batch) == batch.map(name => some(name.spelling))
+    expect sorted_spellings(remove(edit register, batch)) == sorted_spellings(batch)
     _ = audit.check(register)
   }
 
@@ -64,9 +67,14 @@ test "the tree agrees with a plain list" (seed: u32, capacity: SmallCapacity) {
     // A large batch is looked up in another way than a small one.
     batch = crowded(edit rng, [1, 2, 5, 30][rng.below(4)])
     is_adding = rng.below(5) < 3
-    outcomes = if is_adding { add(edit register, batch) } else { remove(edit register, batch) }
+    were_on_file = if is_adding {
+      add(edit register, batch).map(earlier => earlier is not none)
+    } else {
+      removal.remove(edit register, batch).map(fate => fate is :removed(_))
+    }
+
     for at, name in batch {
-      expect (outcomes[at] is not none) == model.has(name.spelling)
+      expect were_on_file[at] == model.has(name.spelling)
       model.retain(spelling => spelling != name.spelling)
       if is_adding { model.push(name.spelling) }
     }
