@@ -16,6 +16,7 @@ import ./renaming
 import ./search
 import ./shortlist
 import ./tree
+import ./vetted
 import ./villages { Village }
 
 // Keeps a register of names in a folder, and finds the spellings that are closest to a name.
@@ -145,13 +146,13 @@ fn run(command: Command) -> Outcome {
     :villages(folder, none) => list_villages(folder.path())
     :villages(folder, some(name)) =>
       show_village(folder.path(), read_argument(name, "the name", names.parse))
-    :tree(folder) => Outcome { lines: outline.lines(vetted(pager.open_to_read(folder.path()))) }
+    :tree(folder) => Outcome { lines: outline.lines(vetted.open_to_read(folder.path())) }
     :check(folder) => check(folder.path())
   }
 }
 
 fn add(folder: Path, batch: [ValidName]) -> Outcome {
-  var register = vetted(pager.open_to_change(folder)), lines = List<Text>()
+  var register = vetted.open_to_change(folder), lines = List<Text>()
   for at, earlier in adding.add(edit register, batch) {
     lines.push(match earlier {
       some(spelling) => "already on file: {spelling}"
@@ -164,7 +165,7 @@ fn add(folder: Path, batch: [ValidName]) -> Outcome {
 }
 
 fn remove(folder: Path, requests: [meaning.Request]) -> Outcome {
-  var register = vetted(pager.open_to_change(folder)), outcome = Outcome { lines: [] }
+  var register = vetted.open_to_change(folder), outcome = Outcome { lines: [] }
   batch = meaning.each_by_remove_rule(register, requests)
   for at, fate in removal.remove(edit register, batch) {
     if fate is not :removed(_) { outcome.exit_code = exit_name_skipped }
@@ -185,7 +186,7 @@ fn rename(folder: Path, request: meaning.Request, corrected: ValidName) -> Outco
     if opened.is_sound() and pager.file_is_faithful() { request.may_mean(name, opened.on_file()) }
   }
 
-  var register = vetted(pager.open_to_change(folder))
+  var register = vetted.open_to_change(folder)
   meant = meaning.by_remove_rule(register, request)
   fate = renaming.rename(edit register, meant, corrected) catch renaming.Refusal(refusal) {
     message = match refusal {
@@ -209,7 +210,7 @@ fn not_on_file(typed: Name) -> Outcome {
 }
 
 fn link(folder: Path, sheet: Sheet) -> Outcome {
-  var register = vetted(pager.open_to_change(folder))
+  var register = vetted.open_to_change(folder)
   steps = linking.link(edit register, sheet.rows) catch linking.Refusal(refusal) {
     start = if sheet.places.get(refusal.row) is some(place) { "{place}: " } else { "" }
     fail BadInput { message: start + explain(refusal.reason) }
@@ -236,7 +237,7 @@ fn explain(reason: linking.Reason) -> Text {
 }
 
 fn unlink(folder: Path, batch: [ValidName]) -> Outcome {
-  var register = vetted(pager.open_to_change(folder)), outcome = Outcome { lines: [] }
+  var register = vetted.open_to_change(folder), outcome = Outcome { lines: [] }
   for at, fate in linking.unlink(edit register, batch) {
     if fate is not :unlinked(_) { outcome.exit_code = exit_name_skipped }
     outcome.lines.push(match fate {
@@ -251,7 +252,7 @@ fn unlink(folder: Path, batch: [ValidName]) -> Outcome {
 }
 
 fn find(folder: Path, name: ValidName, count: shortlist.Count) -> Outcome {
-  register = vetted(pager.open_to_read(folder))
+  register = vetted.open_to_read(folder)
   answer = search.closest(register, name.letters, count)
   officials = villages.officials_of(register, answer.matches.map(found => found.name))
   var lines = answer.matches.map(found => match officials.get(found.name) {
@@ -266,15 +267,15 @@ fn find(folder: Path, name: ValidName, count: shortlist.Count) -> Outcome {
 }
 
 fn list(folder: Path) -> Outcome {
-  Outcome { lines: tree.all_names(vetted(pager.open_to_read(folder))).map(name => name.spelling) }
+  Outcome { lines: tree.all_names(vetted.open_to_read(folder)).map(name => name.spelling) }
 }
 
 fn list_villages(folder: Path) -> Outcome {
-  Outcome { lines: villages.all(vetted(pager.open_to_read(folder))).map(village_line) }
+  Outcome { lines: villages.all(vetted.open_to_read(folder)).map(village_line) }
 }
 
 fn show_village(folder: Path, typed: ValidName) -> Outcome {
-  register = vetted(pager.open_to_read(folder))
+  register = vetted.open_to_read(folder)
   match meaning.by_add_rule(register, [typed]).get(typed) {
     some(name) => Outcome { lines: [village_line(villages.of(register, name))] }
     none => not_on_file(typed)
@@ -284,15 +285,9 @@ fn show_village(folder: Path, typed: ValidName) -> Outcome {
 fn village_line(village: Village) -> Text { village.map(name => name.spelling).join("\t") }
 
 fn check(folder: Path) -> Outcome {
-  census = audit.check(vetted(pager.open_to_read(folder)))
+  census = audit.check(vetted.open_to_read(folder))
   size = "{counted(census.names, "name")} in {counted(census.pages, "page")}"
   Outcome { lines: ["sound: {size}, {counted(census.levels, "level")}"] }
-}
-
-// A register that has no ledger yet can only be checked as a whole.
-fn vetted(take register: Pager) -> Pager {
-  if not register.has_ledger() { _ = audit.check(register) }
-  register
 }
 
 fn counted(count: Int, noun: Str) -> Text { count.with_noun(noun, "{noun}s") }
