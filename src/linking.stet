@@ -8,21 +8,23 @@ import ./names { Name, Problem, ValidName }
 import ./pager { Pager, file_is_faithful, index_is_faithful }
 import ./tree { has_letters }
 
-pub data Row { official: ValidName, names: List<ValidName> }
+// A row from a list has its place there for a message, such as "line 3".
+pub data Row { official: ValidName, names: List<ValidName>, place: Text? = none }
+
 pub type Step = added(Name) | linked(Link) | unchanged(Name)
 
 pub type Reason = not_on_file(Name) | legacy(Name) | in_another_village(Link)
-pub data Refusal { row: Size, reason: Reason }
+pub data Refusal { place: Text?, reason: Reason }
 
 // Reads a spreadsheet's row, which has tabs between its names.
-pub fn parse_line(typed: [u8]) -> Row {
+pub fn parse_line(typed: [u8], place: Str) -> Row {
   // The whole line is read first, as if it were one name. A line break beside a tab would be
   // trimmed from its name, and two rows would become one village.
   line = names.decode(typed)
   if names.of_any_length(line.replace("\t", " ")).is_blank() { fail Problem.blank }
   fields = line.split('\t').map(field => some(names.parse(field)) catch :blank { none })
   official = fields[0] else fail Problem.blank_official
-  Row { official, names: fields[1..].filter_map(field => field) }
+  Row { official, names: fields[1..].filter_map(field => field), place }
 }
 
 pub fn link(edit register: Pager, rows: [Row]) -> List<Step> {
@@ -92,8 +94,8 @@ fn Plan.follow_all(edit self, rows: [Row]) {
     @is_sound()
   }
 
-  for at, row in rows {
-    @follow(row) catch reason { fail Refusal { row: at, reason } }
+  for row in rows {
+    @follow(row) catch reason { fail Refusal { place: row.place, reason } }
   }
 }
 

@@ -6,9 +6,11 @@ import system
 import ./adding
 import ./audit
 import ./blocks
+import ./input { BadInput }
 import ./linking
 import ./meaning
-import ./names { Name, Problem, ValidName }
+import ./names { Name, ValidName }
+import ./options { Command, Options }
 import ./outline
 import ./pager { Pager }
 import ./removal
@@ -19,70 +21,9 @@ import ./tree
 import ./vetted
 import ./villages { Village }
 
-// Keeps a register of names in a folder, and finds the spellings that are closest to a name.
-data Options { command: Command }
-
-type Command =
-  | init(folder: cli.File, Init)              // start an empty register
-  | add(folder: cli.File, Batch)              // put names on file
-  | remove(folder: cli.File, Batch)           // take names off file
-  | rename(folder: cli.File, Correction)      // correct a name's spelling
-  | link(folder: cli.File, Rows)              // make names variants of an official name
-  | unlink(folder: cli.File, Batch)           // take variants out of their villages
-  | find(folder: cli.File, name: Text, Find)  // show the closest names, with their edits
-  | list(folder: cli.File)                    // show every name
-  | villages(folder: cli.File, name: Text?)   // show each official name with its variants
-  | tree(folder: cli.File)                    // show the pages and their representatives
-  | check(folder: cli.File)                   // read every page, and check distances and links
-
-data Init {
-  page_entries: pager.Capacity = 64,  // how many entries fill a page
-}
-
-data Batch {
-  names: List<Text>,
-  from: List<cli.FileOrDash>,  // a file with a name on each line
-}
-  where names.size > 0 or from.size > 0, "give a name, or --from FILE",
-    from.count(file => file.path() is none) <= 1, "standard input can only be read once"
-
-data Correction {
-  name: Text,       // a name that's on file
-  corrected: Text,  // how to spell it from now on
-}
-
-data Rows {
-  official: Text?,
-  names: List<Text>,
-  from: List<cli.FileOrDash>,  // a file with OFFICIAL and names on each line, with tabs between
-}
-  where if from.is_empty() { names.size > 0 } else { official is none },
-    "give either OFFICIAL and a name, or --from FILE",
-    from.count(file => file.path() is none) <= 1, "standard input can only be read once"
-
-data Find {
-  count: shortlist.Count = 5,  // how many names to show
-}
-
-Options is cli.Cli { command as "COMMAND" }
-Init is cli.Cli { page_entries as "--page-entries N" }
-Batch is cli.Cli { names as "NAME", from as "--from FILE" }
-Correction is cli.Cli { name as "OLD", corrected as "NEW" }
-
-Rows is cli.Cli {
-  official as "OFFICIAL", names as "NAME", from as "--from FILE"
-}
-
-Find is cli.Cli { count as "-n --count N" }
-
 const exit_name_skipped: u8 = 1
 const exit_bad_request: u8 = 2
 const exit_register_failed: u8 = 3
-
-data BadInput { message: Text }
-
-// `places` says which line each row came from. It's empty if the only row was given as arguments.
-data Sheet { rows: List<linking.Row> = [], places: List<Text> = [] }
 
 data Outcome { lines: List<Text>, exit_code: u8 = 0 }
 
@@ -103,7 +44,7 @@ pub fn main() -> u8 {
   options = cli.read<Options>("spellings") catch e { return cli.report(e) }
   outcome = run(options.command) catch e {
     return match e {
-      BadInput(input) => report(exit_bad_request, input.message)
+      BadInput(bad) => report(exit_bad_request, bad.message)
       blocks.Error(:no_register) => report(exit_bad_request, "that folder has no register")
       blocks.Error(:already_exists) =>
         report(exit_bad_request, "that folder already has a register")
@@ -130,22 +71,23 @@ fn run(command: Command) -> Outcome {
       commit(pager.create(folder.path(), options.page_entries))
       Outcome { lines: [] }
     }
-    :add(folder, batch) => add(folder.path(), read_batch(batch, names.parse, names.parse))
+    :add(folder, batch) => add(folder.path(), input.read_batch(batch, names.parse, names.parse))
     :remove(folder, batch) =>
-      remove(folder.path(), read_batch(batch, meaning.parse_argument, meaning.parse_line))
+      remove(folder.path(), input.read_batch(batch, meaning.parse_argument, meaning.parse_line))
     :rename(folder, given) => rename(
       folder.path(),
-      read_argument(given.name, "the old name", meaning.parse_valid_argument),
-      read_argument(given.corrected, "the new name", names.parse),
+      input.read_argument(given.name, "the old name", meaning.parse_valid_argument),
+      input.read_argument(given.corrected, "the new name", names.parse),
     )
-    :link(folder, rows) => link(folder.path(), read_rows(rows))
-    :unlink(folder, batch) => unlink(folder.path(), read_batch(batch, names.parse, names.parse))
+    :link(folder, rows) => link(folder.path(), input.read_rows(rows))
+    :unlink(folder, batch) =>
+      unlink(folder.path(), input.read_batch(batch, names.parse, names.parse))
     :find(folder, name, options) =>
-      find(folder.path(), read_argument(name, "the name", names.parse), options.count)
+      find(folder.path(), input.read_argument(name, "the name", names.parse), options.count)
     :list(folder) => list(folder.path())
     :villages(folder, none) => list_villages(folder.path())
     :villages(folder, some(name)) =>
-      show_village(folder.path(), read_argument(name, "the name", names.parse))
+      show_village(folder.path(), input.read_argument(name, "the name", names.parse))
     :tree(folder) => Outcome { lines: outline.lines(vetted.open_to_read(folder.path())) }
     :check(folder) => check(folder.path())
   }
@@ -209,10 +151,10 @@ fn not_on_file(typed: Name) -> Outcome {
   Outcome { lines: ["not on file: {typed.spelling}"], exit_code: exit_name_skipped }
 }
 
-fn link(folder: Path, sheet: Sheet) -> Outcome {
+fn link(folder: Path, rows: [linking.Row]) -> Outcome {
   var register = vetted.open_to_change(folder)
-  steps = linking.link(edit register, sheet.rows) catch linking.Refusal(refusal) {
-    start = if sheet.places.get(refusal.row) is some(place) { "{place}: " } else { "" }
+  steps = linking.link(edit register, rows) catch linking.Refusal(refusal) {
+    start = if refusal.place is some(place) { "{place}: " } else { "" }
     fail BadInput { message: start + explain(refusal.reason) }
   }
 
@@ -296,65 +238,4 @@ fn commit(take register: Pager) {
   if register.commit() is :only_in_journal(failure) {
     _ = report(0, "the change is saved in the journal, but not yet in the pages: {failure}")
   }
-}
-
-// One bad name refuses the whole batch.
-fn read_batch<T: Owned>(
-  batch: Batch,
-  parse_argument: fn([u8]) -> T fails Problem,
-  parse_line: fn([u8]) -> T fails Problem,
-) -> List<T> {
-  var found = List<T>()
-  for at, typed in batch.names {
-    found.push(read_argument(typed, "name {at + 1}", parse_argument))
-  }
-
-  read_lists(batch.from, (line, _) => found.push(parse_line(line)))
-  found
-}
-
-fn read_rows(given: Rows) -> Sheet {
-  var sheet = Sheet {}
-  if given.official is some(official) {
-    var row = linking.Row { official: read_argument(official, "name 1", names.parse), names: [] }
-    for at, typed in given.names {
-      row.names.push(read_argument(typed, "name {at + 2}", names.parse))
-    }
-
-    sheet.rows.push(row)
-  }
-
-  read_lists(given.from, (line, place) => {
-    sheet.rows.push(linking.parse_line(line))
-    sheet.places.push(place)
-  })
-
-  sheet
-}
-
-// Passes on each line, with its place for a message.
-fn read_lists(files: [cli.FileOrDash], handle: fn([u8], Str) fails Problem) {
-  for at, file in files {
-    label = if files.size == 1 { "line" } else { "list {at + 1}, line" }
-    read_list(file.path(), label, handle) catch io.Error(failure) {
-      fail BadInput { message: "{failure}" }
-    }
-  }
-}
-
-// Blank lines are skipped. `each_line` would drop a byte-order mark that may belong to a name.
-fn read_list(path: Path?, label: Str, handle: fn([u8], Str) fails Problem) {
-  var line_number = 0, input = io.reader_or_stdin(path)
-  while input.read_until('\n') is some(line) {
-    line_number += 1
-    place = "{label} {line_number}"
-    handle(line, place) catch problem {
-      if problem is not :blank { fail BadInput { message: "{place} {problem.message}" } }
-    }
-  }
-}
-
-fn read_argument<T: Owned>(argument: Str, label: Str, parse: fn([u8]) -> T fails Problem) -> T {
-  typed = system.raw_name_bytes(argument)
-  parse(typed) catch problem { fail BadInput { message: "{label} {problem.message}" } }
 }
