@@ -23,7 +23,8 @@ const header_block: Number = 0
 pub type Error = no_register | already_exists | damaged(Text)
 pub type Access = read_only | change | create
 
-// A file from before there were ledgers has none until a block is changed.
+// The count of commits wraps around to 0. A file from before there were ledgers has none until a
+// block is changed.
 data Header { block_count: Number, commits: u32, ledger_checksum: u32? = none }
 Header is Bytes { is_saved = true }
 
@@ -32,7 +33,7 @@ pub type BlockFile {
   file: io.File?,  // There's none before the first commit.
   as_opened: io.Stat?,
   lock: io.Lock,
-  header: Header,
+  header: Header,                  // The one that the next commit will write.
   ledger: List<u32> = [],          // By block number. The header's place is unused.
   unfinished: u32 = 0,             // How many commits the journal held.
   headers: List<Header>? = none,   // Those that the file may have, if they're known.
@@ -95,31 +96,27 @@ fn open_file(folder: Path, access: Access) -> io.File? {
   }
 }
 
-// Sets the header to the one that the next commit will write.
+// Picks up from the last commit, which is in the journal if one was found, and otherwise the file.
 fn BlockFile.load(edit self, take found: Journal?) {
   if take found is some(journal) {
-    // A power cut may have torn the file's own header.
-    own = some(@read_header()) catch Error(_) { none }
-    if own is some(header) and not journal.belongs_with(header) {
-      fail Error.damaged("the journal belongs to another copy of the pages")
-    }
-
-    @unfinished = journal.unfinished +% 1
-    @headers = journal.headers
-    @changed = journal.blocks
+    @adopt(journal)
+    @header = @latest_header()
   } else {
-    @headers = [@read_header()]
+    @header = @header_in_file()
+    @headers = [@header]
   }
 
-  @header = @read_header()
   @header.commits +%= 1
   @ledger = @read_ledger()
 }
 
-fn BlockFile.read_header(self) -> Header {
+// These differ until a journal's header has been copied into the file.
+fn BlockFile.latest_header(self) -> Header { decode_header(@read(header_block)) }
+fn BlockFile.header_in_file(self) -> Header { decode_header(@read_from_file(header_block)) }
+
+fn decode_header(content: [u8]) -> Header {
   var at = 0
-  bytes.try_decode_at<Header>(@read(header_block), edit at)
-    else fail Error.damaged("the header can't be read")
+  bytes.try_decode_at<Header>(content, edit at) else fail Error.damaged("the header can't be read")
 }
 
 // The number of blocks, including the header but not the ledger.
@@ -127,6 +124,10 @@ pub fn BlockFile.count(self) -> Number { @header.block_count }
 
 pub fn BlockFile.read(self, number: Number) -> List<u8> {
   if @changed.get(number) is some(content) { return content }
+  @read_from_file(number)
+}
+
+fn BlockFile.read_from_file(self, number: Number) -> List<u8> {
   file = @file else panic("a new file's blocks are all changed ones")
   block = file.read_exact(number * block_size, block_size)
     else fail Error.damaged("the file ends before block {number}")

@@ -21,9 +21,28 @@ fn read_journal(folder: Path) -> Journal? {
   bytes.try_decode<Journal>(content) else fail Error.damaged("the journal can't be read")
 }
 
+// Checks that the journal is this file's, and takes over its blocks as changed ones.
+fn BlockFile.adopt(edit self, take journal: Journal) {
+  // A power cut may have torn the file's own header.
+  own = some(@header_in_file()) catch Error(_) { none }
+  if own is some(header) and not journal.belongs_with(header) {
+    fail Error.damaged("the journal belongs to another copy of the pages")
+  }
+
+  @unfinished = journal.commits_held()
+  @headers = journal.headers
+  @changed = journal.blocks
+}
+
+fn Journal.commits_held(self) -> u32 { @unfinished +% 1 }
+
 fn Journal.belongs_with(self, header: Header) -> Bool {
-  headers = @headers else return @commits -% header.commits <= @unfinished +% 1
-  headers.has(header)
+  if @headers is some(headers) { return headers.has(header) }
+
+  // An earlier build's journal only has counts to go by. The file may be behind it by no more
+  // commits than it holds. If the file is ahead, this wraps around to far too large a number.
+  commits_behind = @commits -% header.commits
+  commits_behind <= @commits_held()
 }
 
 spec fn is_copy_of(number: Int, content: [u8], offset: Int, sealed: [u8]) -> Bool {
