@@ -86,7 +86,7 @@ fn check_page(
   spec stored = register.pages
   claim if succeeds and has_read_from(stored) {
     stored.is_sound_at(address, representative)
-      and result == letters_of(stored.names_at(address))
+      and result == letters_of_each(stored.names_at(address))
       and pages == old pages + stored.addresses_at(address)
   }
 
@@ -106,7 +106,7 @@ fn check_page(
         and entries == stored.entries(address)
         and model.are_measured_from(representative, entries[..at])
         and (every done in entries[..at] { stored.is_sound_under(done) })
-        and found == letters_of(stored.names_in(entries[..at]))
+        and found == letters_of_each(stored.names_in(entries[..at]))
         and pages == old pages + [address] + stored.addresses_in(entries[..at])
     }
 
@@ -139,6 +139,6 @@ fn farthest(center: [Char], found: [List<Char>]) -> Size? {
   found.map(letters => distance.between(center, letters)).max()
 }
 
-spec fn letters_of(found: [Name]) -> [List<Char>] { found.map(name => name.letters) }
+spec fn letters_of_each(found: [Name]) -> [List<Char>] { found.map(name => name.letters) }
 
 fn damaged(address: Address, fault: Str) -> Error { :damaged("page {address.id} has {fault}") }

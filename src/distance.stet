@@ -16,7 +16,8 @@ pub spec fn edits(a: [Char], b: [Char]) -> Int {
 pub fn between(a: [Char], b: [Char]) -> Size {
   claim result == edits(a, b)
 
-  // A split compares names with themselves, which would take seconds for a very long one.
+  // A split compares names with themselves. That could take seconds for a legacy name, since those
+  // have no limit on their length.
   proof is_zero_only_if_equal(a, b)
   if a == b { return 0 }
 

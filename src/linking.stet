@@ -1,7 +1,8 @@
 // Links names to official ones. A whole command is planned in memory before anything is changed.
 part proofs/linking
 
-import ./links { Link, Links }
+import ./draft_links { DraftLinks }
+import ./links { Link }
 import ./meaning { Filed }
 import ./model { AllLinks }
 import ./names { Name, Problem, ValidName }
@@ -46,7 +47,7 @@ pub fn link(edit register: Pager, rows: [Row]) -> List<Step> {
   before = Map.of(known, each => (each.variant, each.official))
   var plan = Plan {
     filed: meaning.by_add_rule(register, typed),
-    links: Links.of(before),
+    draft: DraftLinks.of(before),
     start: proof_only(
       Start { on_file: was.on_file(), links: was.links, typed, joining, known: before }
     ),
@@ -60,7 +61,7 @@ pub fn link(edit register: Pager, rows: [Row]) -> List<Step> {
   plan.follow_all(rows)
 
   tree.add_new(edit register, plan.added)
-  after = plan.links.officials
+  after = plan.draft.officials
   register.change_links(only_in(before, after), only_in(after, before))
   proof if is_trusted and file_is_faithful() {
     carrying_out(plan, register.links, register.on_file())
@@ -82,7 +83,7 @@ fn only_in(first: Map<Name, Name>, second: Map<Name, Name>) -> List<Link> {
 
 type Plan {
   filed: Filed,
-  links: Links,
+  draft: DraftLinks,
   added: List<ValidName> = [],
   steps: List<Step> = [],
   start: ProofOnly<Start>,
@@ -104,7 +105,7 @@ fn Plan.follow(edit self, row: Row) {
   claim if succeeds and (old self).is_sound() and @start.covers(row) { @is_sound() }
 
   given = @on_file(row.official) else fail Reason.not_on_file(row.official)
-  official = copy @links.officials.get(given) else given
+  official = copy @draft.officials.get(given) else given
   for typed in row.names {
     invariant if (old self).is_sound() and @start.covers(row) {
       @is_sound() and @can_lead(official)
@@ -143,11 +144,11 @@ fn Plan.join(edit self, name: Name, official: Name) {
     @has_sound_links() and @can_lead(official)
   }
 
-  current = copy @links.officials.get(name) else name
+  current = copy @draft.officials.get(name) else name
   if current == official {
     @steps.push(:unchanged(name))
   } else if current == name {
-    for variant in @links.merge(name, official) { @steps.push(:linked(Link { variant, official })) }
+    for variant in @draft.merge(name, official) { @steps.push(:linked(Link { variant, official })) }
   } else {
     fail Reason.in_another_village(Link { variant: name, official: current })
   }

@@ -44,7 +44,7 @@ pub fn decode(typed: [u8]) -> Str { typed.utf8() else fail Problem.not_utf8 }
 
 // Only the visible characters decide the letters, and whether the name is refused.
 pub fn of_any_length(text: Str) -> Name {
-  letters = letters_of(without(text, unicode.is_default_ignorable))
+  letters = parse_letters(without(text, unicode.is_default_ignorable))
   Name { spelling: tidy(without(text, is_dropped_from_spelling)), letters }
 }
 
@@ -67,7 +67,7 @@ pub fn legacy_form(spelling: Str) -> Name? {
   if name.is_legacy() { name } else { none }
 }
 
-fn letters_of(visible: Str) -> List<Char> {
+fn parse_letters(visible: Str) -> List<Char> {
   trimmed = unicode.trim(visible)
   if trimmed.has('\t') { fail Problem.tab }
   if trimmed.chars.any(is_line_break) { fail Problem.line_break }

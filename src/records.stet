@@ -1,5 +1,5 @@
 // Records of any size, each in a chain of blocks. A record's id is the number of its first block.
-// Most pages fit in one block, and the chains mean that a name has no limit on its length.
+// A page takes more than one block if it has many entries or long names.
 import ./blocks { BlockFile, Error }
 
 pub type Id = blocks.Number

@@ -1,4 +1,5 @@
-// Adds and removes names, and keeps every offset and radius exact as it does.
+// The tree of names. It adds and removes them, keeping every offset and radius exact, looks them up
+// by their exact letters, and lists them all. Finding the closest ones is in search.stet.
 part tree/insert, tree/remove, tree/radius, proofs/tree
 
 import ./distance
@@ -48,7 +49,7 @@ pub fn remove(edit register: Pager, batch: [Name]) -> List<Name> {
     and register.summary.link_root == old register.summary.link_root
 
   var removed = List<Name>()
-  wanted = letters_of(batch)
+  wanted = wanted_letters(batch)
   _ = remove_beneath(
     edit register,
     register.summary.root,
@@ -88,7 +89,7 @@ pub fn spellings_among(register: Pager, sought: [Name]) -> Spellings {
   }
 
   var found = Spellings()
-  look_up(register, register.summary.root, letters_of(sought), edit found)
+  look_up(register, register.summary.root, wanted_letters(sought), edit found)
   found
 }
 
@@ -138,7 +139,7 @@ fn collect(register: Pager, address: Address, edit found: List<Name>) {
 type Wanted = Set<List<Char>>
 pub type Spellings = Map<List<Char>, Text>
 
-fn letters_of(batch: [Name]) -> Wanted {
+fn wanted_letters(batch: [Name]) -> Wanted {
   claim every letters: List<Char> { result.has(letters) == has_letters(batch, letters) }
 
   Set.of(batch.map(name => name.letters))

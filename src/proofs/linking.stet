@@ -47,9 +47,9 @@ spec fn Plan.has_sound_names(self) -> Bool {
 }
 
 spec fn Plan.has_sound_links(self) -> Bool {
-  (every variant, official in @links.officials { @can_move(variant) and @can_lead(official) })
+  (every variant, official in @draft.officials { @can_move(variant) and @can_lead(official) })
     and every variant, official in @start.known {
-      @links.officials.get(variant) == (@links.officials.get(official) else official)
+      @draft.officials.get(variant) == (@draft.officials.get(official) else official)
     }
 }
 
@@ -62,21 +62,21 @@ spec fn Plan.can_move(self, name: Name) -> Bool {
 
 // The name is on file, and isn't a variant.
 spec fn Plan.can_lead(self, name: Name) -> Bool {
-  @names().has(name) and not @links.officials.has(name) and every each: Link {
+  @names().has(name) and not @draft.officials.has(name) and every each: Link {
     if @start.is_unread(each) { each.variant != name }
   }
 }
 
 proof fn starting(plan: Plan) {
   require plan.start.is_sound()
-  require every name: Name { plan.links.officials.get(name) == plan.start.known.get(name) }
+  require every name: Name { plan.draft.officials.get(name) == plan.start.known.get(name) }
   claim plan.has_sound_links()
 }
 
 proof fn carrying_out(plan: Plan, later: AllLinks, on_file: [Name]) {
   require plan.is_sound(), is_permutation(on_file, plan.names())
   require every each: Link {
-    later.has(each) == (plan.start.is_unread(each) or has_link(plan.links.officials, each))
+    later.has(each) == (plan.start.is_unread(each) or has_link(plan.draft.officials, each))
   }
 
   claim later.are_flat() and later.are_among(on_file)
