@@ -1,8 +1,14 @@
 # Nearest Spelling Tree
 
-`spellings` keeps a register of village names in a folder, and finds the ones on file that are the fewest letter edits from a name that you type. It also records which spellings are one village, and which of them is official.
+Typists at an Indian district court meet many spellings of the same village name, and need to see the ones that are already on file. `spellings` is a command that does that for them. It keeps a *register* of names in a folder, and finds those that are the fewest *edits* from a name that you type. An edit adds, drops or replaces one letter. It also records which spellings are one village, and which of them is official.
 
-Build it with `stet build -o tmp/spellings`, and put tmp/spellings on your PATH.
+## Getting started
+Run these in the project's folder, to build the program and put it on your PATH:
+
+    stet build -o tmp/spellings
+    export PATH="$PWD/tmp:$PATH"
+
+Then go to wherever you want to keep the register. This example starts one in a new folder called `villages`, adds four names, and asks for the two that are closest to "rampoor". Type what follows each `$`.
 
     $ spellings init villages
     $ spellings add villages Rampur Raampur Deogarh रामपुर
@@ -14,11 +20,50 @@ Build it with `stet build -o tmp/spellings`, and put tmp/spellings on your PATH.
     2	Rampur
     3	Raampur
     4 comparisons, 1 page read, 4 names on file
+
+So Rampur is 2 edits away, and Raampur is 3. The last line says how much work the search took.
+
+Each example carries on from the one before. `remove` takes a name off file, and `check` makes sure that the register isn't damaged.
+
     $ spellings remove villages Raampur
     removed: Raampur
     $ spellings check villages
     sound: 3 names in 1 page, 1 level
 
+## Linking spellings
+A *village* is an *official* name and its *variants*, in any script. Give `link` the official name first, and then its variants. After that, `find` shows the official name beside each variant.
+
+    $ spellings link villages Rampur Rampore रामपुर
+    added: Rampore
+    linked: Rampore -> Rampur
+    linked: रामपुर -> Rampur
+    $ spellings find villages rampor -n 1
+    1	Rampore	Rampur
+    4 comparisons, 1 page read, 4 names on file
+    $ spellings villages villages
+    Rampur	Rampore	रामपुर
+
+If the first name is a variant, it stands for its own official name. Linking another village's official name brings its variants along. Another village's variant refuses the whole command, so unlink it first. `remove` takes a variant's link with it, but leaves an official name unless the same batch removes all of its variants.
+
+To make a variant the official name, unlink it, and then link the old one to it:
+
+    $ spellings unlink villages Rampore
+    unlinked: Rampore
+    $ spellings link villages Rampore Rampur
+    linked: Rampur -> Rampore
+    linked: रामपुर -> Rampore
+
+## Correcting a spelling
+`rename` changes how a name is spelled, even if it's only in capitals, or in the invisible *joiners* that can change how a word is drawn. A variant keeps its official name, and an official name keeps its variants.
+
+    $ spellings rename villages rampore Rampoor
+    renamed: Rampore -> Rampoor
+    $ spellings villages villages
+    Rampoor	Rampur	रामपुर
+
+The old spelling isn't kept, so link it afterwards if you want it as a variant. A new spelling that's on file as another name is refused.
+
+## All of the commands
 | Command | What it does |
 |-|-|
 | `init FOLDER` | Starts an empty register. `--page-entries N` sets how many entries fill a page, from 3 to 256, and the default is 64 |
@@ -33,14 +78,16 @@ Build it with `stet build -o tmp/spellings`, and put tmp/spellings on your PATH.
 | `tree FOLDER` | Shows each representative in brackets, with its radius, above what it represents |
 | `check FOLDER` | Reads every page, and checks every recorded distance and every link |
 
-A name has 100 letters at most. Characters that can't be seen, such as a zero-width space or a soft hyphen, aren't letters, so a name that's pasted with them is the same name. Only the two joiners are kept in its spelling. A tab or a line break between a name's letters refuses the whole command, so a spreadsheet's row is never taken for one name. Only `link --from` reads rows.
+A command exits with 1 if it printed `not on file`, `not a variant` or `has variants` for a name, with 2 for a bad request, and with 3 if the register is damaged or can't be read or written. If only its output can't be written, it exits with 101, and any change has been made.
 
-It exits with 1 if it printed `not on file`, `not a variant` or `has variants` for a name, with 2 for a bad request, and with 3 if the register is damaged or can't be read or written. If only its output can't be written, it exits with 101, and any change has been made.
+## What counts as a name
+A name has 100 letters at most. Characters that can't be seen, such as a zero-width space or a soft hyphen, aren't letters, so a name that's pasted with them is the same name. Of those, only the two joiners, U+200C and U+200D, are kept in its spelling. A tab or a line break between a name's letters refuses the whole command, so a spreadsheet's row is never taken for one name. Only `link --from` reads rows.
 
+## Sharing a register
 Several typists on one machine can use a folder at once, and wait for their turns. A command that has waited 10 s in all prints `spellings: waiting for another command to finish` on standard error, once. It goes on waiting, and then answers as usual. A command that's suspended, as by Ctrl-Z, can hold others up until it's resumed or ended, even if it was only waiting for its own turn. Turns may not be kept between machines that share a folder over a network.
 
 ## Backing up and restoring
-**Only ever copy a register to a folder that doesn't exist yet.** Copying over a folder can lose names and links, even though `check` then says `sound`. If a change there was interrupted, its journal stays, and is applied to the copy, so a killed `remove` takes its names off again. The commands below keep to this rule, since `mkdir` refuses a folder that exists, and then nothing is copied.
+**Only ever copy a register to a folder that doesn't exist yet.** Copying over a folder can lose names and links, even though `check` then says `sound`. If a change there was interrupted, it stays in a file called the *journal*, and is applied to the copy, so a killed `remove` takes its names off again. The commands below keep to this rule, since `mkdir` refuses a folder that exists, and then nothing is copied.
 
 To back up `villages`, run this while nobody is changing it. Use a new name in place of `backup` each time, and don't rely on the copy unless it has printed `sound`.
 
@@ -53,43 +100,23 @@ To restore that backup, run both of these lines while no command is using the re
 
 The register now has exactly the backup's names and links. Changes since the backup are only in the folder that was set aside.
 
-## Linking spellings
-A *village* is an *official* name and its *variants*, in any script.
+## Older registers
+You only need this section if an earlier build of the program made your register.
 
-    $ spellings link villages Rampur Rampore रामपुर
-    added: Rampore
-    linked: Rampore -> Rampur
-    linked: रामपुर -> Rampur
-    $ spellings find villages rampor -n 1
-    1	Rampore	Rampur
-    4 comparisons, 1 page read, 4 names on file
-    $ spellings villages villages
-    Rampur	Rampore	रामपुर
+### Upgrading
+An older register opens as it is, and its next change upgrades it. A command that changes no name, spelling or link leaves any register byte for byte as it was, unless it has an interrupted change to finish.
 
-If OFFICIAL is a variant, it stands for its own official name. Linking another village's official name brings its variants along. Another village's variant refuses the whole command, so unlink it first. `remove` takes a variant's link with it, but leaves an official name unless the same batch removes all of its variants.
+A register from before there were links opens with none. After its next change, even one that links nothing, earlier builds take it for damaged, so every typist needs this build.
 
-To make a variant the official name, unlink it, and then link the old one to it:
+A *ledger* is a list of checksums, which shows if one block of the file was replaced by an older version. A register from before there were ledgers gets one at its next change. Until then, each command first does the work of `check`, which misses an older block if the tree is still sound with it.
 
-    $ spellings unlink villages Rampore
-    unlinked: Rampore
-    $ spellings link villages Rampore Rampur
-    linked: Rampur -> Rampore
-    linked: रामपुर -> Rampore
+### Legacy names
+Earlier builds took invisible characters for letters, and accepted names of any length. A name that they filed with an invisible letter, or with more than 100 letters, is a *legacy name*. It stays as it was filed. It may seem to be blank, or look just like an ordinary name, which is its *look-alike*.
 
-## Correcting a spelling
-`rename` changes how a name is spelled, even if it's only in capitals or joiners. A variant keeps its official name, and an official name keeps its variants.
+Give a legacy name to `remove` exactly as `list` shows it, and it takes off that one and leaves its look-alike. `rename` refuses one that's given in that way, and leaves its look-alike alone too. So to correct a legacy name, remove it and add the right one.
 
-    $ spellings rename villages rampore Rampoor
-    renamed: Rampore -> Rampoor
-    $ spellings villages villages
-    Rampoor	Rampur	रामपुर
-
-The old spelling isn't kept, so link it afterwards if you want it as a variant. A new spelling that's on file as another name is refused.
-
-A legacy name is refused too, if you give it as `list` shows it, and its look-alike is left alone. Remove it as below, and add the right one.
-
-## Cleaning out look-alike, blank and overlong names
-Earlier builds took invisible characters for letters, and names of any length. Those *legacy names* stay as they were filed. Give one to `remove` exactly as `list` shows it, and it takes off that one and leaves its look-alike. You can't type what you can't see, so use the listing's own lines:
+### Cleaning out look-alike, blank and overlong names
+You can't type what you can't see, so use the listing's own lines:
 
 1. Save the lines that have an invisible character or are too long, **apart from linked names**. A linked name is never a legacy one, and removing it would lose its link. Nobody should link or rename names from now until the last step. This needs a UTF-8 locale and a recent GNU grep. You can also leave out the last grep, and delete the other lines in an editor.
 
@@ -111,14 +138,28 @@ The links are in a B+ tree of their own, where each is entered under both of its
 
 The file `pages` holds both trees, in blocks with checksums. It ends with a ledger of those checksums, so that an older version of a block is noticed too. A change is saved whole in the file `journal` before it touches `pages`. After a crash, readers see the change through the journal, and the next change finishes copying it.
 
-In src/, names reads what was typed, removal works out which names to take off, blocks, records and pager store the pages, tree and split change them, search and shortlist answer a query, and model says what the claims mean by sound. For links, filed finds the names that were meant, linking plans a change, link_index stores it, and villages reads it back. renaming changes a name in both trees.
-
+### Size and speed
 With 650,000 made-up names, the register took 29 MB and 35 s to load. One `find` then took 0.1 s and compared 13% of the names, and one `add` or `remove` took 0.05 s. Asking for every name as a match took 0.7 s.
 
 With 100,000 names, linking half of them to the others took 0.7 s, and the register grew from 4 MB to 12 MB. One `find`, `link`, `unlink` or `remove` then took 0.02 s at most, as it did with all of those variants in one village. Moving that whole village took 0.4 s. A `rename` took 0.01 s, or 0.15 s for that village's official name.
 
+### Where the code is
+| In src/ | What it does |
+|-|-|
+| main, options, input, commands, answers | options declares the command line, input reads arguments and lists, commands runs each command, answers words the result, and main prints it |
+| names, meaning | names turns typed text into letters. meaning has the two rules for which name on file was meant, and says which commands use which |
+| adding, removal, renaming, linking | Each makes one kind of change. linking plans its change first, in draft_links |
+| tree, split, page, outline | They keep the tree of names, and outline shows it |
+| search, shortlist, distance | They find the closest names |
+| links, link_index, villages | They define the links, store them and read them back |
+| vetted, audit | Commands open a register through vetted, which first audits one that has no ledger. audit is the work of `check` |
+| pager, records, blocks | They store the pages. blocks/ has the journal, the ledger, and taking turns, with its notice about waiting |
+| model, proofs/ | model says what the claims mean by sound, and proofs/ has the longer proofs |
+
+A module's tests are beside it. The tests of whole commands are in src/main.tests and, by subject, in src/tests/. The scripts in test/ run the built program. To check a change, run `stet prove --thorough` and then `stet test --thorough --scripts`.
+
 ## What's proved
-A register is *sound* if every recorded distance is true, every radius is exact, no page or name is in the tree twice, and the count of names is right.
+Stet's prover has checked these statements against the code, for every input, within the limits at the end of this section. A register is *sound* if every recorded distance is true, every radius is exact, no page or name is in the tree twice, and the count of names is right.
 
 Searching:
 - The number of edits between two lists of letters is the Levenshtein distance, and that obeys the triangle inequality.
@@ -157,6 +198,7 @@ Saving:
 The proofs are about work that finishes, and don't say that it will. They don't cover getting names from arguments and lists, or what's printed, such as which names `remove` says that it removed. Those about names and links make three assumptions about the file: a page reads back as it was put, a new page gets an address that isn't in use, and the link index finds exactly the links that were made and haven't been dropped.
 
 ## What's only tested
+These are tried on examples and generated inputs, and aren't proved:
 - Those three assumptions, on generated changes with commits between them.
 - Which names `link` adds, which links it makes or refuses, which `unlink` drops, and what `villages` and `find` show of them. Generated commands are compared with a plain register. That a legacy name is never linked is tested by examples, and `check` looks for one.
 - That adding, removing, renaming and searching do finish, that `check` passes a sound register, that no page is overfull and that no block is lost. Generated changes are compared with a plain list, and audited after each step.
@@ -164,6 +206,7 @@ The proofs are about work that finishes, and don't say that it will. They don't 
 - That a change only waits for the searches that had begun, however many more come, and that a long wait is reported once.
 - That a command that changes nothing writes nothing, and that a real change upgrades an older register.
 - That the commands for backing up and restoring give back exactly the backup. test/restore.py reads them from this page, and runs them around changes that were stopped partway.
+- That the examples with a `$` print what this page shows. test/examples.py runs them.
 - That a search does skip most of a large register, and is quick however many matches are asked for.
 - That every name can be removed as it's listed, on a register that an earlier build made, and that `rename` recognizes each legacy name there that `remove` does.
 - The rest of turning typed text into letters, such as that spaces alone make none and that a tab between letters is refused, the layout of the files, and all that's printed.
@@ -176,9 +219,3 @@ These checks can't notice:
 - A journal that was deleted before any of it had been copied.
 - The wrong journal, if the header of `pages` is damaged too, since a power cut can leave it so.
 - A restore that comes in the moment when a change is being saved.
-
-A command that changes no name, spelling or link leaves any register byte for byte as it was, unless it has an interrupted change to finish.
-
-A register from before there were links opens with none. After its next change, even one that links nothing, earlier builds take it for damaged, so every typist needs this build.
-
-A register from before there were ledgers gets one at its next change. Until then, each command first does the work of `check`, which misses an older block if the tree is still sound with it.
