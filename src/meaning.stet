@@ -53,7 +53,12 @@ pub fn by_add_rule(register: Pager, typed: [Name], order: Order = :letters_first
 
 // This is `add`'s rule. It returns none for a name that isn't on file.
 pub fn Filed.get(self, typed: Name) -> Name? {
-  if names.legacy_form(typed.spelling) is some(form) and @legacy.has(form) { return form }
+  if not @legacy.is_empty()
+      and names.legacy_form(typed.spelling) is some(form)
+      and @legacy.has(form) {
+    return form
+  }
+
   Name { spelling: try @spellings.get(typed.letters), letters: typed.letters }
 }
 
