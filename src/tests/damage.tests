@@ -18,6 +18,20 @@ test "damage to any block is reported by each command that needs it" with scenar
   })
 }
 
+test "of two damaged pages, a command reports the one that it reads first" with scenarios {
+  with_register(() => {
+    var pages = read_pages()
+    for block in [3, 4] { pages[block * 1024 + 20] ^= 1 }
+    write_pages(pages)
+
+    // Only `add` starts by looking for a legacy name, which would be in Rampur's page.
+    for (command, block) in [("add", 4), ("unlink", 3)] {
+      expect run_command("{command} r Ram\u{200d}pur Deogarh")
+        == refusal(3, "the register is damaged: the checksum of block {block} is wrong")
+    }
+  })
+}
+
 test "pages that are cut short, even to nothing, are reported and left alone" with scenarios {
   size = each(0, 1, 1023)
   with_register(() => {
