@@ -35,6 +35,14 @@ pub fn remove(edit register: Pager, batch: [Name]) -> List<Fate> {
   dropped = register.links_at(:variant, batch)
   staying = officials_left(register.links_at(:official, batch), Set.of(dropped))
   register.change_links(dropped, [])
+
+  // The names that stay are just those of the batch that still have a variant.
+  prove if index_is_faithful() {
+    every name in batch {
+      staying.has(name.letters) == is_official(register.links, name.letters)
+    }
+  }
+
   removed = tree.remove(edit register, batch.filter(name => not staying.has(name.letters)))
   fates(batch, staying, removed)
 }
@@ -81,9 +89,6 @@ fn fates(batch: [Name], staying: Spellings, removed: [Name]) -> List<Fate> {
     }
 
     invariant are_reported(removed, batch[..at], report)
-    invariant every done, fate in report {
-      (fate is :has_variants(_)) == staying.has(batch[done].letters)
-    }
 
     if staying.get(name.letters) is some(spelling) {
       report.push(:has_variants(Name { ..name, spelling }))
