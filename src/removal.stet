@@ -44,6 +44,16 @@ pub fn remove(edit register: Pager, batch: [Name]) -> List<Fate> {
   }
 
   removed = tree.remove(edit register, batch.filter(name => not staying.has(name.letters)))
+
+  // Each of the others has gone, if it was on file.
+  prove if was.is_sound() and file_is_faithful() {
+    every name in batch {
+      if has_letters(was.on_file(), name.letters) and not staying.has(name.letters) {
+        has_letters(removed, name.letters)
+      }
+    }
+  }
+
   fates(batch, staying, removed)
 }
 
